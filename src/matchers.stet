@@ -1,7 +1,11 @@
 // What a matcher means, and which alerts a list of them mutes.
 import ./alerts { Alert }
 
-pub type Operator = equals | differs | starts_with
+pub table Operator | symbol: Str {
+  equals           | "="
+  differs          | "!="
+  starts_with      | "^="
+}
 
 pub data Matcher { name: Text, operator: Operator, value: Text }
 

@@ -1,0 +1,75 @@
+import ./helpers { matcher }
+
+test "the spec's matchers are read and written" {
+  text = "service=billing, zone!=east, host^=db-"
+  matchers = [
+    matcher("service", :equals, "billing"),
+    matcher("zone", :differs, "east"),
+    matcher("host", :starts_with, "db-"),
+  ]
+
+  expect read(text) == matchers
+  expect write(matchers) == text
+}
+
+test "spaces and quotes that aren't needed make no difference" {
+  expect read(each(" a != b ,c=d ", `"a"!="b",c="\u0064"`)) == read("a!=b, c=d")
+}
+
+test "a value that's left out is empty" {
+  expect read("zone=, host!=") == [matcher("zone", :equals, ""), matcher("host", :differs, "")]
+}
+
+test "a word is quoted only if it has to be" {
+  expect write_word("10.0.0.1:9100/été") == "10.0.0.1:9100/été"
+  expect write_word("") == `""`
+  expect write_word("a, b=c") == `"a, b=c"`
+  expect write_word(`C:\ "x"`) == `"C:\\ \"x\""`
+  expect write_word("a\n\u{1b}\u{9b}\u{202e}") == `"a\u000a\u001b\u009b\u202e"`
+}
+
+test "a mistake is refused, and not taken as part of a value" {
+  expect read(each("", "=b", "a=b,", "a=b,,c=d", "\{a=b}")) fails :missing_name
+  expect read(each("a", "a b", "a!b", "a^b", "a!~b", "a, b=c")) fails :missing_operator
+  expect read(each("a=b c=d", "a=b c", "a=b\nc=d")) fails :missing_comma
+  expect read("a=~b") fails :needs_quotes('~')
+  expect read("a=b*") fails :needs_quotes('*')
+  expect read("a==b") fails :needs_quotes('=')
+  expect read("a='b'") fails :needs_quotes('\'')
+  expect read(each(`a="b`, `a="b\"`, `"a=b`)) fails :unclosed_quote
+  expect read(each(`a="\x"`, `a="\u12"`, `a="\u12zz"`, `a="\ud800"`, `a="\`)) fails :bad_escape
+}
+
+// The characters that the syntax gives a meaning to, and some that it has to escape.
+table Piece  | text: Str {
+  letter     | "u"
+  digits     | "0022"
+  accent     | "é"
+  space      | " "
+  wide_space | "\u{3000}"
+  newline    | "\n"
+  direction  | "\u{202e}"
+  quote      | "\""
+  backslash  | "\\"
+  comma      | ","
+  equals     | "="
+  bang       | "!"
+  caret      | "^"
+}
+
+fn joined(pieces: [Piece]) -> Text { pieces.map(piece => piece.text).join("") }
+
+test "awkward words read back" (name: List<Piece>, operator: Operator, value: List<Piece>) {
+  awkward = matcher(joined(name), operator, joined(value))
+  expect read(write([awkward, awkward])) == [awkward, awkward]
+  expect not write([awkward]).char_list().any(c => c.is_unsafe_to_print())
+}
+
+test "any matchers read back" (first: Matcher, others: List<Matcher>) {
+  expect read(write([first] + others)) == [first] + others
+}
+
+test "any text is refused, or read as matchers that read back" (pieces: List<Piece>) {
+  matchers = read(each("", "a=") + joined(pieces)) catch _ { return }
+  expect read(write(matchers)) == matchers
+}
