@@ -1,7 +1,16 @@
 // The alerts that are firing.
+import json { Json }
 
-pub data Alert { labels: Map<Text, Text> }
+pub data Alert is Json { labels: Map<Text, Text> }
 
-// Returns the label's value, which is empty if the alert lacks it. Read labels only through this,
-// so that nothing can tell a missing label from an empty one.
+// Reads a JSON list of alerts, as Alertmanager gives it. All but their labels is ignored.
+pub fn read(contents: [u8]) -> List<Alert> { json.decode<List<Alert>>(contents) }
+
+// Returns the label's value, which is empty if the alert lacks it. Read labels only through this
+// and `names`, so that nothing can tell a missing label from an empty one.
 pub fn Alert.value(self, name: Str) -> Str { @labels.get(name) else "" }
+
+// Returns the names of the labels that aren't empty, sorted.
+pub fn Alert.names(self) -> List<Text> {
+  @labels.keys().filter(name => not @value(name).is_empty()).sorted()
+}
