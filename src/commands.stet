@@ -1,0 +1,32 @@
+// The commands that can be typed at the matcher prompt.
+
+pub table Command | usage: Str | purpose: Str {
+  show            | "show"     | "preview the matchers again"
+  help            | "help"     | "print this"
+  quit            | "quit"     | "leave without writing a silence"
+}
+
+const operator_starts = ascii_set("=!^")
+
+// Returns the command that a line begins with, and the rest of the line. A word that's followed by
+// an operator is a label's name, so `show = yes` isn't a command.
+pub fn split(line: Str) -> (Command, Str)? {
+  (word, after) = line.trim().cut(' ')
+  rest = (after else "").trim()
+  if rest.get(0) is some(first) and operator_starts.has(first) { return none }
+  (try Command.from_name(word), rest)
+}
+
+expect split(" show ") == (:show, "")
+expect split(each("show=yes", "show != yes", "shows", "")) is none
+
+pub fn help() -> List<Text> {
+  [
+    "Type matchers to add them, with commas between them:",
+    "  name=value    the label is this value",
+    "  name!=value   the label is anything else",
+    "  name^=prefix  the label begins with this",
+    `A missing label counts as empty, so zone="" finds the alerts without a zone.`,
+    "Commands:",
+  ] + Command.all.map(command => "  {command.usage.pad_end(12)}  {command.purpose}")
+}
