@@ -1,10 +1,14 @@
 // The commands that can be typed at the matcher prompt.
 
 pub table Command | usage: Str | purpose: Str {
+  revise          | "edit N"   | "change matcher N"
+  remove          | "remove N" | "remove matcher N"
   show            | "show"     | "preview the matchers again"
   help            | "help"     | "print this"
   quit            | "quit"     | "leave without writing a silence"
 }
+
+pub fn Command.word(self) -> Str { @usage.cut(' ').0 }
 
 const operator_starts = ascii_set("=!^")
 
@@ -14,7 +18,7 @@ pub fn split(line: Str) -> (Command, Str)? {
   (word, after) = line.trim().cut(' ')
   rest = (after else "").trim()
   if rest.get(0) is some(first) and operator_starts.has(first) { return none }
-  (try Command.from_name(word), rest)
+  (try Command.all.first_where(command => command.word() == word), rest)
 }
 
 expect split(" show ") == (:show, "")

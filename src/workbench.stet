@@ -3,7 +3,13 @@ import ./commands { Command }
 import ./matchers { Matcher }
 import ./syntax
 
-pub type Workbench { pub readonly matchers: List<Matcher> }
+// What the next line is taken as.
+pub type Stage =
+  | adding         // matchers to add, or a command
+  | editing(Size)  // what replaces the matcher at this index
+
+pub type Workbench { pub readonly matchers: List<Matcher>, pub readonly stage: Stage }
+  claim if @stage is :editing(at) { at < @matchers.size }
 
 // What the caller should do after a line.
 pub type Reply = ask | preview | help | quit
@@ -11,9 +17,14 @@ pub type Reply = ask | preview | help | quit
 // Why a line wasn't accepted.
 pub data Refusal { message: Text }
 
-pub fn Workbench.new() -> Workbench { Workbench { matchers: [] } }
+pub fn Workbench.new() -> Workbench { Workbench { matchers: [], stage: :adding } }
 
-pub fn Workbench.label(self) -> Text { "matcher> " }
+pub fn Workbench.label(self) -> Text {
+  match @stage {
+    :adding => "matcher> "
+    :editing(at) => "edit {at + 1}> "
+  }
+}
 
 pub fn Workbench.enter(edit self, line: Str) -> Reply {
   claim if fails { identical(self, old self) }
@@ -21,22 +32,52 @@ pub fn Workbench.enter(edit self, line: Str) -> Reply {
   // The matchers never change without a preview.
   claim if succeeds and result is not :preview { @matchers == old @matchers }
 
+  match @stage {
+    :adding => @add_or_run(line)
+    :editing(at) => {
+      if not line.is_blank() {
+        @matchers = @matchers[..at] + read_matchers(line) + @matchers[at + 1..]
+      }
+
+      @stage = :adding
+      :preview
+    }
+  }
+}
+
+fn Workbench.add_or_run(edit self, line: Str) -> Reply {
+  proved require @stage is :adding
+
   if line.is_blank() { return :ask }
   if commands.split(line) is some((command, argument)) { return @run(command, argument) }
   @matchers.append(read_matchers(line))
   :preview
 }
 
-fn Workbench.run(self, command: Command, argument: Str) -> Reply {
-  if not argument.is_empty() {
-    fail Refusal { message: "nothing goes after {command.name}" }
-  }
+fn Workbench.run(edit self, command: Command, argument: Str) -> Reply {
+  proved require @stage is :adding
 
   match command {
+    :revise => {
+      @stage = :editing(@index_of(argument))
+      :ask
+    }
+    :remove => {
+      _ = @matchers.remove(@index_of(argument))
+      :preview
+    }
+    _ if not argument.is_empty() => fail Refusal { message: "nothing goes after {command.word()}" }
     :show => :preview
     :help => :help
     :quit => :quit
   }
+}
+
+// The user counts matchers from 1.
+fn Workbench.index_of(self, number: Str) -> Size {
+  if number.to_int() is some(n) and 1 <= n <= @matchers.size { return n - 1 }
+  if @matchers.is_empty() { fail Refusal { message: "there are no matchers yet" } }
+  fail Refusal { message: "expected a matcher's number, from 1 to {@matchers.size}" }
 }
 
 fn read_matchers(line: Str) -> List<Matcher> {

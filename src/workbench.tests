@@ -15,3 +15,30 @@ test "a line with a mistake adds none of its matchers" {
   expect bench.enter(each("b=2, c", "quit now")) fails Refusal { .. }
   expect bench == after(["a=1"])
 }
+
+test "remove takes out one matcher, and the later ones move up" {
+  expect matchers_after(["a=1, b=2, c=3", "remove 2"]) == "a=1, c=3"
+  expect matchers_after(["a=1, b=2, c=3", "remove 1", "remove 2"]) == "b=2"
+}
+
+test "edit replaces a matcher in its place, and a blank line keeps it" {
+  expect after(["a=1, b=2", "edit 2"]).label() == "edit 2> "
+  expect matchers_after(["a=1, b=2, c=3", "edit 2", "b!=4, d=5", "e=6"])
+    == "a=1, b!=4, d=5, c=3, e=6"
+  expect after(["a=1", "edit 1", " "]) == after(["a=1"])
+}
+
+test "a mistake in an edit leaves it open" {
+  var bench = after(["a=1", "edit 1"])
+  expect bench.enter("a") fails Refusal { .. }
+  expect bench == after(["a=1", "edit 1"])
+}
+
+test "edit and remove need the number of a matcher" {
+  command = each("edit", "remove")
+  var bench = after(["a=1, b=2"]), empty = Workbench()
+  expect bench.enter(
+    command + each("", " 0", " 3", " -1", " 1 2", " a", " 99999999999999999999")
+  ) fails Refusal { message: "expected a matcher's number, from 1 to 2" }
+  expect empty.enter("{command} 1") fails Refusal { message: "there are no matchers yet" }
+}
