@@ -1,6 +1,7 @@
 // Shows which firing alerts some matchers would mute, and which they would leave.
 import ./alerts { Alert }
 import ./matchers { Matcher, all_match, mutes }
+import ./silences
 import ./syntax
 
 data Preview { muted: List<Alert>, left: List<Alert> }
@@ -22,7 +23,7 @@ pub fn lines(matchers: [Matcher], firing: [Alert]) -> List<Text> {
     + section("Would mute", preview.muted.map(alert_line))
     + section("Matchers", List.filled_by(matchers.size, at => matcher_line(at, matchers[at])))
     + ["Mutes {preview.muted.size} of {firing.size.with_noun("firing alert", "firing alerts")}."]
-    + warnings(preview)
+    + warnings(matchers, preview)
 }
 
 fn section(title: Str, items: [Text]) -> List<Text> {
@@ -38,7 +39,8 @@ fn alert_line(alert: Alert) -> Text {
   if labels.is_empty() { "(no labels)" } else { syntax.write(labels) }
 }
 
-fn warnings(preview: Preview) -> List<Text> {
+fn warnings(matchers: [Matcher], preview: Preview) -> List<Text> {
+  if silences.is_too_broad(matchers) { return ["Not ready: {silences.too_broad_message}."] }
   if preview.left.is_empty() and not preview.muted.is_empty() {
     return ["Careful: that's every firing alert."]
   }

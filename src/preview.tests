@@ -38,3 +38,8 @@ test "a missing label is previewed like an empty one" (operator: matchers.Operat
   expect lines(chosen, [alert([("host", "a")])])
     == lines(chosen, [alert([("zone", ""), ("host", "a")])])
 }
+
+test "matchers that would be refused get a warning, whatever is firing" {
+  expect lines(syntax.read("zone!=east"), [alert([("zone", "east")])]).last()
+    == "Not ready: even an alert with no labels would be muted, so add a matcher like name=value."
+}

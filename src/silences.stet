@@ -1,0 +1,51 @@
+// A finished silence, and the rules that it has to meet.
+import time
+import ./alerts { Alert }
+import ./matchers { Matcher, all_match, is_match, mutes }
+import ./syntax
+
+pub type Length = Duration where it > 0s
+
+// A line break in a comment could pass for another line of the silence.
+pub type Comment = Text where not it.is_blank() and not it.has_controls()
+
+pub type Silence {
+  pub readonly matchers: List<Matcher>,
+  pub readonly length: Length,
+  pub readonly comment: Comment,
+}
+  claim not all_match(@matchers, Alert { labels: Map() })
+
+pub const too_broad_message =
+  "even an alert with no labels would be muted, so add a matcher like name=value"
+
+// True of no matchers at all, too.
+pub fn is_too_broad(matchers: [Matcher]) -> Bool {
+  claim result == all_match(matchers, Alert { labels: Map() })
+
+  mutes(matchers, Alert { labels: Map() })
+}
+
+// Returns none if the matchers are too broad.
+pub fn Silence.of(take matchers: List<Matcher>, length: Length, take comment: Comment) -> Silence? {
+  claim (result is none) == all_match(old matchers, Alert { labels: Map() })
+  claim if result is some(silence) {
+    silence.matchers == old matchers and silence.length == length and silence.comment == old comment
+  }
+
+  if is_too_broad(matchers) { return none }
+  Silence { matchers, length, comment }
+}
+
+// Whatever fires later, a silence leaves it alone if it has none of the labels that were named.
+pub proof fn unrelated_alerts_are_left(silence: Silence, alert: Alert) {
+  require every matcher in silence.matchers { not alert.labels.has(matcher.name) }
+
+  claim not mutes(silence.matchers, alert)
+}
+
+pub fn Silence.written(self) -> Text {
+  "matchers: {syntax.write(@matchers)}\n"
+    + "duration: {time.format_duration(@length)}\n"
+    + "comment: {@comment}\n"
+}
