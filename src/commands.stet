@@ -4,6 +4,7 @@ pub table Command | usage: Str | purpose: Str {
   revise          | "edit N"   | "change matcher N"
   remove          | "remove N" | "remove matcher N"
   show            | "show"     | "preview the matchers again"
+  done            | "done"     | "give a duration and a comment, and write the silence"
   help            | "help"     | "print this"
   quit            | "quit"     | "leave without writing a silence"
 }

@@ -1,6 +1,7 @@
 // silence ALERTS
 //
-// Loads the firing alerts, and passes each typed line to the workbench.
+// Loads the firing alerts, passes each typed line to the workbench, and writes the finished silence
+// to standard output.
 import cli
 import io
 import system
@@ -8,6 +9,7 @@ import ./alerts { Alert }
 import ./commands
 import ./dialog { Dialog }
 import ./preview
+import ./silences { Silence }
 import ./workbench { Refusal, Reply, Workbench }
 
 // Builds a silence at a prompt, with a preview of which firing alerts it would mute.
@@ -18,7 +20,7 @@ data Options {
 Options is cli.Cli { alerts as "ALERTS" }
 
 // The ways that a run can end without a silence. Each one holds the message for the user.
-type Failure = abandoned(Text) | read_failed(Text)
+type Failure = abandoned(Text) | read_failed(Text) | write_failed(Text)
 
 fn load(file: cli.File) -> List<Alert> {
   contents = io.reader(file.path()).read_all() catch e { fail Failure.read_failed("{e}") }
@@ -34,7 +36,7 @@ fn take_line(edit asker: Dialog, edit bench: Workbench) -> Reply? {
   }
 }
 
-fn converse(firing: [Alert]) {
+fn converse(firing: [Alert]) -> Silence {
   var asker = Dialog(), bench = Workbench(), line_number = 0
   count = firing.size.with_noun("firing alert", "firing alerts")
   dialog.show(["Loaded {count}. Type a matcher such as service=billing, or help."])
@@ -54,6 +56,7 @@ fn converse(firing: [Alert]) {
       :preview => dialog.show(preview.lines(bench.matchers, firing))
       :help => dialog.show(commands.help())
       :quit => fail Failure.abandoned("no silence was written")
+      :finish(silence) => return silence
     }
   }
 }
@@ -67,16 +70,25 @@ fn report_refusal(asker: Dialog, line_number: Int, refusal: Refusal) {
   dialog.show([refusal.message])
 }
 
+fn run(options: Options) {
+  silence = converse(load(options.alerts))
+  io.write_stdout(silence.written()) catch e {
+    dialog.show([silence.written().trim_end()])  // So that the work isn't lost.
+    fail Failure.write_failed("the silence above wasn't written: {e.text()}")
+  }
+}
+
 fn report_error(exit_code: u8, message: Str) -> u8 {
   io.report(exit_code, "silence: {system.unquoted_line(message)}")
 }
 
 fn main() -> u8 {
   options = cli.read<Options>("silence") catch e { return cli.report(e) }
-  converse(load(options.alerts)) catch failure {
+  run(options) catch failure {
     return match failure {
       :abandoned(message) => report_error(1, message)
       :read_failed(message) => report_error(2, message)
+      :write_failed(message) => report_error(3, message)
     }
   }
 

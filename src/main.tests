@@ -1,5 +1,6 @@
 // These tests run the real main on a simulated machine.
-import server/scenarios { CommandResult, run_command }
+import server/scenarios { CommandResult, run_command, start_command }
+import ./matchers { Operator }
 
 const example: [u8] = embed "../examples/alerts.json"
 const greeting = "Loaded 5 firing alerts. Type a matcher such as service=billing, or help.\n"
@@ -67,5 +68,112 @@ test "alerts that can't be loaded are reported" with scenarios {
       exit_code: 2,
       stderr: "silence: that isn't a list of alerts: \"[0].labels\": is needed\n",
     }
+  })
+}
+
+test "only the silence goes to standard output, and its matchers can be entered again"
+    with scenarios {
+  with_tool(() => {
+    written = `service="site search", zone!=east`
+    expected = "matchers: {written}\nduration: 2h0m0s\ncomment: reindexing\n"
+    first = piped([`service = "site search"`, "zone!=east", "done", "2h", "reindexing"])
+    expect (first.exit_code, first.stdout) == (0, expected)
+    expect piped([written, "done", "2h0m0s", "reindexing"]).stdout == expected
+  })
+}
+
+test "input that ends early writes nothing" with scenarios {
+  with_tool(() => {
+    lines: List<Text> = ["host=db-1", "done", "2h"]
+    outcome = piped(lines[..each(0..=3)])
+    expect (outcome.exit_code, outcome.stdout) == (1, "")
+  })
+}
+
+test "a silence that can't be written is shown" with scenarios {
+  with_tool(() => {
+    process = start_command("alerts", piped_input: "a=1\ndone\n1h\nwhy\n".bytes)
+    process.close_output()
+    expect process.wait_for_exit(1m) == 3
+    expect process.stderr().contains("comment: why\nsilence: the silence above wasn't written")
+  })
+}
+
+// Few names and values, so that matchers and labels often meet.
+type Name = a | b
+
+table Value | typed: Str | text: Str {
+  empty     | `""`       | ""
+  x         | "x"        | "x"
+  xy        | "xy"       | "xy"
+  y         | "y"        | "y"
+}
+
+data Rule { name: Name, operator: Operator, value: Value }
+data Labels { a: Value?, b: Value? }
+type Step = add(Rule) | replace(u8, Rule) | remove(u8)
+
+fn Rule.typed(self) -> Text {
+  symbol = match @operator {
+    :equals => "="
+    :differs => "!="
+    :starts_with => "^="
+  }
+
+  "{@name.name}{symbol}{@value.typed}"
+}
+
+fn Rule.holds(self, labels: Labels) -> Bool {
+  actual = (if @name is :a { labels.a } else { labels.b }) else :empty
+  match @operator {
+    :equals => actual == @value
+    :differs => actual != @value
+    :starts_with => @value is :empty or actual == @value or (@value, actual) == (:x, :xy)
+  }
+}
+
+fn Labels.json(self, id: Int) -> Text {
+  var members = `"id": "` + "{id}\""
+  if @a is some(value) { members += ", \"a\": \"{value.text}\"" }
+  if @b is some(value) { members += ", \"b\": \"{value.text}\"" }
+  "\{\"labels\": \{{members}}}"
+}
+
+// The ids of the alerts in the last preview's muted list.
+fn last_muted(shown: Str) -> List<Int> {
+  section = (shown.cut_last_text("Would mute").1 else "").cut_text("Matchers").0
+  section.lines().filter_map(line => (try line.cut_text("id=").1).to_int())
+}
+
+test "matches a simple model" (firing: List<Labels>, steps: List<Step>) with scenarios {
+  var rules = List<Rule>(), lines = List<Text>()
+  for step in steps {
+    match step {
+      :add(rule) => {
+        rules.push(rule)
+        lines.push(rule.typed())
+      }
+      _ if rules.is_empty() => {}
+      :replace(n, rule) => {
+        at = Int(n) % rules.size
+        rules[at] = rule
+        lines.append(["edit {at + 1}", rule.typed()])
+      }
+      :remove(n) => {
+        at = Int(n) % rules.size
+        _ = rules.remove(at)
+        lines.push("remove {at + 1}")
+      }
+    }
+  }
+
+  ids = List.filled_by(firing.size, id => id)
+  is_refused = rules.all(rule => rule.holds(Labels { a: none, b: none }))
+  written = "matchers: {rules.map(rule => rule.typed()).join(", ")}\nduration: 5m0s\ncomment: c\n"
+  with_tool(() => {
+    scenarios.write_file("alerts", "[{ids.map(id => firing[id].json(id)).join(",")}]")
+    outcome = piped(["show"] + lines + ["done", "5m", "c"])
+    expect last_muted(outcome.stderr) == ids.filter(id => rules.all(rule => rule.holds(firing[id])))
+    expect (outcome.exit_code, outcome.stdout) == if is_refused { (1, "") } else { (0, written) }
   })
 }

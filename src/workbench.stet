@@ -1,18 +1,24 @@
 // The silence that's being built, and what each typed line does to it.
+import time
+import ./alerts { Alert }
 import ./commands { Command }
-import ./matchers { Matcher }
+import ./matchers { Matcher, all_match }
+import ./silences { Comment, Length, Silence }
 import ./syntax
 
 // What the next line is taken as.
 pub type Stage =
-  | adding         // matchers to add, or a command
-  | editing(Size)  // what replaces the matcher at this index
+  | adding              // matchers to add, or a command
+  | editing(Size)       // what replaces the matcher at this index
+  | timing              // the silence's duration
+  | commenting(Length)  // its comment
 
 pub type Workbench { pub readonly matchers: List<Matcher>, pub readonly stage: Stage }
   claim if @stage is :editing(at) { at < @matchers.size }
+  claim if @stage is :timing | :commenting(_) { not all_match(@matchers, Alert { labels: Map() }) }
 
 // What the caller should do after a line.
-pub type Reply = ask | preview | help | quit
+pub type Reply = ask | preview | help | quit | finish(Silence)
 
 // Why a line wasn't accepted.
 pub data Refusal { message: Text }
@@ -23,6 +29,8 @@ pub fn Workbench.label(self) -> Text {
   match @stage {
     :adding => "matcher> "
     :editing(at) => "edit {at + 1}> "
+    :timing => "duration> "
+    :commenting(_) => "comment> "
   }
 }
 
@@ -31,6 +39,7 @@ pub fn Workbench.enter(edit self, line: Str) -> Reply {
 
   // The matchers never change without a preview.
   claim if succeeds and result is not :preview { @matchers == old @matchers }
+  claim if succeeds and result is :finish(silence) { silence.matchers == @matchers }
 
   match @stage {
     :adding => @add_or_run(line)
@@ -41,6 +50,14 @@ pub fn Workbench.enter(edit self, line: Str) -> Reply {
 
       @stage = :adding
       :preview
+    }
+    :timing => {
+      @stage = :commenting(read_length(line))
+      :ask
+    }
+    :commenting(length) => {
+      silence = Silence.of(@matchers, length, read_comment(line))
+      :finish(silence else panic("`done` refuses matchers that are too broad"))
     }
   }
 }
@@ -68,6 +85,11 @@ fn Workbench.run(edit self, command: Command, argument: Str) -> Reply {
     }
     _ if not argument.is_empty() => fail Refusal { message: "nothing goes after {command.word()}" }
     :show => :preview
+    :done => {
+      if silences.is_too_broad(@matchers) { fail Refusal { message: silences.too_broad_message } }
+      @stage = :timing
+      :ask
+    }
     :help => :help
     :quit => :quit
   }
@@ -82,4 +104,13 @@ fn Workbench.index_of(self, number: Str) -> Size {
 
 fn read_matchers(line: Str) -> List<Matcher> {
   syntax.read(line) catch problem { fail Refusal { message: problem.message() } }
+}
+
+fn read_length(line: Str) -> Length {
+  if time.parse_duration(line.trim()) is some(duration) and duration > 0s { return duration }
+  fail Refusal { message: "expected a duration above zero, such as 45m, 1h30m or 2d" }
+}
+
+fn read_comment(line: Str) -> Comment {
+  Comment.of(line.trim()) else fail Refusal { message: "say why, in one line of plain text" }
 }

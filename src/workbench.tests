@@ -42,3 +42,27 @@ test "edit and remove need the number of a matcher" {
   ) fails Refusal { message: "expected a matcher's number, from 1 to 2" }
   expect empty.enter("{command} 1") fails Refusal { message: "there are no matchers yet" }
 }
+
+test "done asks for a duration and a comment" {
+  var bench = after(["a=1", "done", " 1d 2h "])
+  expect bench.enter(" edit 1 ")
+    == :finish(Silence.of(syntax.read("a=1"), 26h, "edit 1") else panic("a=1 is narrow"))
+}
+
+test "done is refused while the matchers are too broad" {
+  var bench = each(after([]), after(["a!=1"]), after(["a!=1, b=2", "remove 2"]))
+  expect bench.enter("done") fails Refusal { .. }
+  expect bench.stage == :adding
+}
+
+test "a duration needs a unit, and has to be above zero" {
+  var bench = after(["a=1", "done"])
+  expect bench.enter(each("", "2", "0s", "-1h", "soon", "99999999999999999999d")) fails Refusal {
+    ..,
+  }
+}
+
+test "a comment can't be blank, or add a line to the silence" {
+  var bench = after(["a=1", "done", "1h"])
+  expect bench.enter(each("", " ", "why\nmatchers: b=2")) fails Refusal { .. }
+}

@@ -19,8 +19,15 @@ expect_text() {
 }
 
 echo '[{"labels": {"host": "db-1"}}, {"labels": {"host": "web-1"}}]' > alerts
-echo 'host^=db-' | expect_exit 1 "$PROGRAM" alerts
+printf 'host^=db-\ndone\n2h\ndb upgrade\n' > script
+printf 'matchers: host^=db-\nduration: 2h0m0s\ncomment: db upgrade\n' > expected
+expect_exit 0 "$PROGRAM" alerts < script
+diff expected out
 expect_text err 'Mutes 1 of 2 firing alerts.'
+
+printf 'zone!=east\ndone\n2h\ndb upgrade\n' | expect_exit 1 "$PROGRAM" alerts
+expect_text err 'line 2: even an alert with no labels would be muted'
+test ! -s out
 
 expect_exit 2 "$PROGRAM" missing
 expect_text err 'no such file or folder'
