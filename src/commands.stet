@@ -33,5 +33,7 @@ pub fn help() -> List<Text> {
     "  name^=prefix  the label begins with this",
     `A missing label counts as empty, so zone="" finds the alerts without a zone.`,
     "Commands:",
-  ] + Command.all.map(command => "  {command.usage.pad_end(12)}  {command.purpose}")
+  ]
+    + Command.all.map(command => "  {command.usage.pad_end(12)}  {command.purpose}")
+    + ["Up recalls earlier lines, and Ctrl-C backs out of a line or a question."]
 }

@@ -4,6 +4,7 @@
 // to standard output.
 import cli
 import io
+import screen_io
 import system
 import ./alerts { Alert }
 import ./commands
@@ -32,6 +33,10 @@ fn take_line(edit asker: Dialog, edit bench: Workbench) -> Reply? {
   match asker.ask(bench) {
     :line(line) => bench.enter(line)
     :not_text => fail Refusal { message: "the line isn't UTF-8" }
+    :canceled => {
+      bench.cancel()
+      :ask
+    }
     :ended => none
   }
 }
@@ -45,6 +50,8 @@ fn converse(firing: [Alert]) -> Silence {
     reply = take_line(edit asker, edit bench) catch e {
       match e {
         io.Error(reason) => fail Failure.read_failed("{reason}")
+        system.FsError(reason) => fail Failure.read_failed("the terminal failed: {reason}")
+        screen_io.Interrupted(_) => fail Failure.abandoned("no silence was written")
         Refusal(refusal) => report_refusal(asker, line_number, refusal)
       }
 

@@ -1,5 +1,6 @@
 // These tests run the real main on a simulated machine.
-import server/scenarios { CommandResult, run_command, start_command }
+import extra/tui
+import server/scenarios { HostProcess, becomes_true, CommandResult, run_command, start_command }
 import ./matchers { Operator }
 
 const example: [u8] = embed "../examples/alerts.json"
@@ -176,4 +177,75 @@ test "matches a simple model" (firing: List<Labels>, steps: List<Step>) with sce
     expect last_muted(outcome.stderr) == ids.filter(id => rules.all(rule => rule.holds(firing[id])))
     expect (outcome.exit_code, outcome.stdout) == if is_refused { (1, "") } else { (0, written) }
   })
+}
+
+const up = "\u{1b}[A"
+const backspace = "\u{7f}"
+const control_c = "\u{3}"
+const control_d = "\u{4}"
+
+fn screen(app: HostProcess) -> Text {
+  var pane = tui.Pane.new(100, 30, 0)
+  _ = pane.push(app.terminal_output().bytes)
+  pane.frame(0).text().trim_end()
+}
+
+// Types the keys, and waits for the screen to end with the text.
+fn press(app: HostProcess, keys: Str, ending: Str) {
+  app.type_text(keys)
+  _ = becomes_true(1s, () => screen(app).ends_with(ending))
+  expect screen(app).last_bytes(ending.size) == ending
+}
+
+fn start_on_terminal() -> HostProcess {
+  app = start_command("alerts", has_piped_output: true, has_terminal: true)
+  press(app, "", "matcher>")
+  app
+}
+
+test "on a terminal, a matcher is corrected, edited and recalled in place" with scenarios {
+  with_tool(() => {
+    app = start_on_terminal()
+    press(app, "host\r", "matcher> host\n         expected =, != or ^= after the label name")
+    press(app, "=db-1\r", "Mutes 1 of 5 firing alerts.\nmatcher>")
+    press(app, "edit 1\r", "edit 1> host=db-1")
+    press(app, "{backspace}2\r", "1. host=db-2\nMutes 1 of 5 firing alerts.\nmatcher>")
+    press(app, up, "matcher> host=db-2")
+    press(app, control_c, "\nmatcher>")
+    press(app, "done\r", "duration>")
+    press(app, "1h\r", "comment>")
+    app.type_text("new disk\r")
+    expect app.wait_for_exit(1s) == 0
+    expect app.stdout() == "matchers: host=db-2\nduration: 1h0m0s\ncomment: new disk\n"
+  })
+}
+
+test "Ctrl-C backs out of a question, and Ctrl-D leaves" with scenarios {
+  with_tool(() => {
+    app = start_on_terminal()
+    press(app, "host=db-1\r", "alerts.\nmatcher>")
+    press(app, "edit 1\r", "edit 1> host=db-1")
+    press(app, "0{control_c}", "\nmatcher>")
+    press(app, "done\r", "duration>")
+    press(app, control_c, "\nmatcher>")
+    press(app, "show\r", "1. host=db-1\nMutes 1 of 5 firing alerts.\nmatcher>")
+    app.type_text(control_d)
+    expect (app.wait_for_exit(1s), app.stdout()) == (1, "")
+  })
+}
+
+test "a terminal that can't edit gets plain prompts, and survives a mistake" with scenarios {
+  scenarios.run(
+    main,
+    autostart: false,
+    settings: ["TERM=dumb"],
+    files: [("alerts", example)],
+    () => {
+      app = start_on_terminal()
+      press(app, "host\n", "after the label name\nmatcher>")
+      press(app, "host=db-1\n", "Mutes 1 of 5 firing alerts.\nmatcher>")
+      app.type_text("quit\n")
+      expect app.wait_for_exit(1s) == 1
+    },
+  )
 }

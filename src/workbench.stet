@@ -34,6 +34,20 @@ pub fn Workbench.label(self) -> Text {
   }
 }
 
+pub fn Workbench.takes_matchers(self) -> Bool { @stage is :adding | :editing(_) }
+
+// Returns the text that the next line starts with, for the user to change.
+pub fn Workbench.draft(self) -> Text {
+  if @stage is :editing(at) { syntax.write_matcher(@matchers[at]) } else { "" }
+}
+
+// Gives up an edit, or the questions that follow `done`.
+pub fn Workbench.cancel(edit self) {
+  claim @matchers == old @matchers
+
+  @stage = :adding
+}
+
 pub fn Workbench.enter(edit self, line: Str) -> Reply {
   claim if fails { identical(self, old self) }
 
