@@ -35,5 +35,5 @@ pub fn help() -> List<Text> {
     "Commands:",
   ]
     + Command.all.map(command => "  {command.usage.pad_end(12)}  {command.purpose}")
-    + ["Up recalls earlier lines, and Ctrl-C backs out of a line or a question."]
+    + ["Tab completes a name or a value, Up recalls a line, and Ctrl-C backs out."]
 }

@@ -5,6 +5,8 @@ import terminal
 import extra/prompt
 import extra/term_ui as ui
 import extra/tui
+import ./alerts { Alert }
+import ./completion
 import ./workbench { Workbench }
 
 pub type Answer = line(Text) | not_text | canceled | ended
@@ -23,9 +25,9 @@ pub fn Dialog.new() -> Dialog {
   }
 }
 
-pub fn Dialog.ask(edit self, bench: Workbench) -> Answer {
+pub fn Dialog.ask(edit self, bench: Workbench, firing: [Alert]) -> Answer {
   if not @is_interactive { return @read_plain_line() }
-  @ask_with_editor(bench) catch terminal.NoTerminal(_) {
+  @ask_with_editor(bench, firing) catch terminal.NoTerminal(_) {
     _ = Stderr.write(bench.label().bytes)
     @read_plain_line()
   }
@@ -36,20 +38,31 @@ fn Dialog.read_plain_line(edit self) -> Answer {
   :line(bytes.utf8() else return :not_text)
 }
 
-fn Dialog.ask_with_editor(edit self, bench: Workbench) -> Answer {
+fn Dialog.ask_with_editor(edit self, bench: Workbench, firing: [Alert]) -> Answer {
   // Durations and comments are kept out of the matchers' history.
   var other_input = prompt.Input.new("", [])
   edit input = if bench.takes_matchers() { @matcher_input } else { other_input }
   input.label = [tui.Run { text: bench.label(), style: tui.Style { bold: true } }]
   input.set_text(bench.draft())
   typed = terminal.prompt(screen => with screen_io.ScreenIo = screen {
-    input.read(validate: (before, after) => validate(bench, before + after))
+    input.read(
+      complete: before => complete(bench, firing, before),
+      validate: (before, after) => validate(bench, before + after),
+    )
   })
 
   match typed {
     :text(line) => :line(line)
     :interrupted => :canceled
     :eof => :ended
+  }
+}
+
+fn complete(bench: Workbench, firing: [Alert], before: Str) -> ui.Completions {
+  if bench.takes_matchers() {
+    completion.complete(firing, before)
+  } else {
+    ui.no_completions(before)
   }
 }
 

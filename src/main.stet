@@ -29,8 +29,8 @@ fn load(file: cli.File) -> List<Alert> {
 }
 
 // Returns none when there are no more lines.
-fn take_line(edit asker: Dialog, edit bench: Workbench) -> Reply? {
-  match asker.ask(bench) {
+fn take_line(edit asker: Dialog, edit bench: Workbench, firing: [Alert]) -> Reply? {
+  match asker.ask(bench, firing) {
     :line(line) => bench.enter(line)
     :not_text => fail Refusal { message: "the line isn't UTF-8" }
     :canceled => {
@@ -47,7 +47,7 @@ fn converse(firing: [Alert]) -> Silence {
   dialog.show(["Loaded {count}. Type a matcher such as service=billing, or help."])
   loop {
     line_number += 1
-    reply = take_line(edit asker, edit bench) catch e {
+    reply = take_line(edit asker, edit bench, firing) catch e {
       match e {
         io.Error(reason) => fail Failure.read_failed("{reason}")
         system.FsError(reason) => fail Failure.read_failed("the terminal failed: {reason}")

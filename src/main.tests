@@ -220,6 +220,15 @@ test "on a terminal, a matcher is corrected, edited and recalled in place" with 
   })
 }
 
+test "Tab completes a name and then a value" with scenarios {
+  with_tool(() => {
+    app = start_on_terminal()
+    press(app, "svc\t", "matcher> service")
+    press(app, "=sea\t", `matcher> service="site search"`)
+    press(app, "\r", "Mutes 1 of 5 firing alerts.\nmatcher>")
+  })
+}
+
 test "Ctrl-C backs out of a question, and Ctrl-D leaves" with scenarios {
   with_tool(() => {
     app = start_on_terminal()

@@ -85,6 +85,13 @@ pub fn read(text: Str) -> List<Matcher> {
   }
 }
 
+// Returns none unless the text is exactly one word.
+pub fn word_of(text: Str) -> Text? {
+  chars = text.char_list()
+  (word, rest) = read_word(chars) catch _ { return none }
+  if rest.is_empty() { word } else { none }
+}
+
 // Each of these readers returns what it read from the start of its input, and the rest.
 fn read_matcher(input: [Char]) -> (Matcher, [Char]) {
   start = skip_spaces(input)
