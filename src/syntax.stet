@@ -2,6 +2,8 @@
 // which is written bare if it can be, and otherwise in double quotes.
 import ./matchers { Matcher, Operator }
 
+part proofs/syntax
+
 pub type Problem =
   | missing_name
   | missing_operator
@@ -31,8 +33,14 @@ fn is_reserved(c: Char) -> Bool {
 }
 
 pub fn write(matchers: [Matcher]) -> Text {
+  claim chars_of(result) == spelled_list(matchers)
+
   var text = ""
   for at, matcher in matchers {
+    invariant chars_of(text) == spelled_list(matchers[..at])
+
+    proof one_more(matchers[..at], matcher)
+    prove matchers[..at + 1] == matchers[..at] + [matcher]
     if at > 0 { text.add(", ") }
     text.add(write_matcher(matcher))
   }
@@ -41,21 +49,32 @@ pub fn write(matchers: [Matcher]) -> Text {
 }
 
 pub fn write_matcher(matcher: Matcher) -> Text {
+  claim chars_of(result) == spelled_matcher(matcher)
+
   write_word(matcher.name) + matcher.operator.symbol + write_word(matcher.value)
 }
 
 // The result has no line break, and nothing else that a terminal would act on.
 pub fn write_word(word: Str) -> Text {
+  claim chars_of(result) == spelled_word(chars_of(word))
+
   chars = word.char_list()
   if not chars.is_empty() and chars.all(is_bare) { return word }
   var written: List<Char> = ['"']
-  for c in chars { written.append(escape(c)) }
+  for at, c in chars {
+    invariant written + spelled_quoted(chars[at..]) == ['"'] + spelled_quoted(chars)
+
+    written.append(escape(c))
+  }
+
   written.push('"')
-  Text.from_chars(written)
+  text_of(written)
 }
 
 // The only unsafe characters above U+FFFF are for private use, and a terminal doesn't act on them.
 fn escape(c: Char) -> List<Char> {
+  claim result == spelled_char(c)
+
   code = Int(c)
   if c is '"' | '\\' { return ['\\', c] }
   if not c.is_unsafe_to_print() or code > 0xffff { return [c] }
@@ -70,9 +89,21 @@ fn hex(digit: Int) -> Char {
 
 // Reads one or more matchers, with commas between them.
 pub fn read(text: Str) -> List<Matcher> {
+  claim every meant: List<Matcher> {
+    if meant.size > 0 and chars_of(text) == spelled_list(meant) { succeeds and result == meant }
+  }
+
   chars = text.char_list()
-  var matchers = List<Matcher>(), rest = chars[..]
+  var matchers = List<Matcher>(), rest = skip_spaces(chars)
   loop {
+    invariant every meant: List<Matcher> {
+      if meant.size > 0 and chars == spelled_list(meant) {
+        matchers.size < meant.size
+          and matchers.is_prefix_of(meant)
+          and rest == spelled_list(meant[matchers.size..])
+      }
+    }
+
     (matcher, after) = read_matcher(rest)
     matchers.push(matcher)
     rest = skip_spaces(after)
@@ -81,7 +112,7 @@ pub fn read(text: Str) -> List<Matcher> {
       fail if rest.size < after.size { Problem.missing_comma } else { Problem.needs_quotes(next) }
     }
 
-    rest = rest[1..]
+    rest = skip_spaces(rest[1..])
   }
 }
 
@@ -94,12 +125,26 @@ pub fn word_of(text: Str) -> Text? {
 
 // Each of these readers returns what it read from the start of its input, and the rest.
 fn read_matcher(input: [Char]) -> (Matcher, [Char]) {
-  start = skip_spaces(input)
-  (name, after_name) = read_word(start)
-  if after_name.size == start.size { fail Problem.missing_name }
+  claim every meant: Matcher {
+    if leads(spelled_matcher(meant), input) {
+      succeeds and result.0 == meant and result.1 == input[spelled_matcher(meant).size..]
+    }
+  }
+
+  (name, after_name) = read_word(input)
+  if after_name.size == input.size { fail Problem.missing_name }
   (operator, after_operator) =
     read_operator(skip_spaces(after_name)) else fail Problem.missing_operator
   (value, rest) = read_word(skip_spaces(after_operator))
+  prove every meant: Matcher {
+    if chars_of(meant.name) == chars_of(name) and chars_of(meant.value) == chars_of(value) {
+      meant.name == name and meant.value == value
+    }
+  } by {
+    same_chars(meant.name, name)
+    same_chars(meant.value, value)
+  }
+
   (Matcher { name, operator, value }, rest)
 }
 
@@ -113,24 +158,49 @@ fn read_operator(input: [Char]) -> (Operator, [Char])? {
 }
 
 fn read_word(input: [Char]) -> (Text, [Char]) {
+  claim every meant: List<Char> {
+    if leads(spelled_word(meant), input) {
+      succeeds and chars_of(result.0) == meant and result.1 == input[spelled_word(meant).size..]
+    }
+  }
+
   if input.first() == '"' { return read_quoted(input[1..]) }
   end = input.find_where(c => not is_bare(c)) else input.size
-  (Text.from_chars(input[..end]), input[end..])
+  (text_of(input[..end]), input[end..])
 }
 
 // The input begins after the opening quote.
 fn read_quoted(input: [Char]) -> (Text, [Char]) {
+  claim every meant: List<Char> {
+    if spelled_quoted(meant).is_prefix_of(input) {
+      succeeds and chars_of(result.0) == meant and result.1 == input[spelled_quoted(meant).size..]
+    }
+  }
+
   var word = List<Char>(), rest = input
   while rest.first() != '"' {
+    invariant every meant: List<Char> {
+      if spelled_quoted(meant).is_prefix_of(input) {
+        word.is_prefix_of(meant)
+          and rest == spelled_quoted(meant[word.size..]) + input[spelled_quoted(meant).size..]
+      }
+    }
+
     (c, after) = read_char(rest)
     word.push(c)
     rest = after
   }
 
-  (Text.from_chars(word), rest[1..])
+  (text_of(word), rest[1..])
 }
 
 fn read_char(input: [Char]) -> (Char, [Char]) {
+  claim every c: Char {
+    if spelled_char(c).is_prefix_of(input) {
+      succeeds and result.0 == c and result.1 == input[spelled_char(c).size..]
+    }
+  }
+
   match input {
     [] => fail Problem.unclosed_quote
     ['\\', '"' | '\\', ..] => (input[1], input[2..])
@@ -148,4 +218,18 @@ fn from_hex(a: Char, b: Char, c: Char, d: Char) -> Char? {
 
 fn skip_spaces(input: [Char]) -> [Char] {
   input[input.find_where(c => not c.is_space()) else input.size..]
+}
+
+fn text_of(chars: [Char]) -> Text {
+  claim chars_of(result) == chars
+
+  text = Text.from_chars(chars)
+  proof has_chars(text, chars)
+  text
+}
+
+pub proof fn reads_back(matchers: [Matcher]) {
+  require matchers.size > 0
+
+  claim read(write(matchers)) == matchers
 }

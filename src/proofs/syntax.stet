@@ -1,0 +1,89 @@
+// Why written matchers read back. The writers are claimed to produce the spellings below, and each
+// reader to recover whatever is spelled at the start of its input.
+part of syntax
+
+spec fn chars_of(text: Str) -> [Char] { text.chars.remaining() }
+
+spec fn spelled_char(c: Char) -> [Char] {
+  code = Int(c)
+  if c is '"' | '\\' { return ['\\', c] }
+  if not c.is_unsafe_to_print() or code > 0xffff { return [c] }
+  ['\\', 'u', hex(code / 0x1000), hex(code / 0x100 % 16), hex(code / 16 % 16), hex(code % 16)]
+}
+
+// What follows a word's opening quote.
+spec fn spelled_quoted(word: [Char]) -> [Char] {
+  claim result.size > 0
+
+  first = word.first() else return ['"']
+  spelled_char(first) + spelled_quoted(word[1..])
+}
+
+spec fn can_be_bare(word: [Char]) -> Bool {
+  word.size > 0 and every c in word { is_bare(c) }
+}
+
+spec fn spelled_word(word: [Char]) -> [Char] {
+  claim result.size > 0 and not result[0].is_space()
+
+  if can_be_bare(word) { word } else { ['"'] + spelled_quoted(word) }
+}
+
+spec fn spelled_operator(operator: Operator) -> [Char] {
+  match operator {
+    :equals => ['=']
+    :differs => ['!', '=']
+    :starts_with => ['^', '=']
+  }
+}
+
+spec fn spelled_matcher(matcher: Matcher) -> [Char] {
+  spelled_word(chars_of(matcher.name))
+    + spelled_operator(matcher.operator)
+    + spelled_word(chars_of(matcher.value))
+}
+
+spec fn spelled_list(matchers: [Matcher]) -> [Char] {
+  first = matchers.first() else return []
+  if matchers.size == 1 { return spelled_matcher(first) }
+  spelled_matcher(first) + [',', ' '] + spelled_list(matchers[1..])
+}
+
+// Whether the input begins with a spelling, and no bare word could run on past its end.
+spec fn leads(spelling: [Char], input: [Char]) -> Bool {
+  spelling.is_prefix_of(input)
+    and (input.size == spelling.size or not is_bare(input[spelling.size]))
+}
+
+proof fn same_chars(a: Str, b: Str) {
+  claim if chars_of(a) == chars_of(b) { a == b }
+
+  utf8_back(a.bytes, b.bytes)
+}
+
+proof fn has_chars(text: Str, chars: [Char]) {
+  require utf8_chars(text.bytes) == chars.map(c => Int(u32(c)))
+
+  claim chars_of(text) == chars
+
+  prove chars_of(text).map(c => Int(u32(c))) == utf8_chars(text.bytes) by {
+    prove text.char_list() == chars_of(text)
+  }
+
+  prove chars_of(text).size == chars.size
+  prove every i in 0..chars.size { Int(u32(chars_of(text)[i])) == Int(u32(chars[i])) }
+}
+
+proof fn one_more(matchers: [Matcher], last: Matcher) {
+  claim spelled_list(matchers + [last])
+    == if matchers.size == 0 {
+      spelled_matcher(last)
+    } else {
+      spelled_list(matchers) + [',', ' '] + spelled_matcher(last)
+    }
+
+  if matchers.size > 0 {
+    one_more(matchers[1..], last)
+    prove (matchers + [last])[1..] == matchers[1..] + [last]
+  }
+}
