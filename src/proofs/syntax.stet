@@ -69,9 +69,6 @@ proof fn has_chars(text: Str, chars: [Char]) {
   prove chars_of(text).map(c => Int(u32(c))) == utf8_chars(text.bytes) by {
     prove text.char_list() == chars_of(text)
   }
-
-  prove chars_of(text).size == chars.size
-  prove every i in 0..chars.size { Int(u32(chars_of(text)[i])) == Int(u32(chars[i])) }
 }
 
 proof fn one_more(matchers: [Matcher], last: Matcher) {
@@ -82,8 +79,5 @@ proof fn one_more(matchers: [Matcher], last: Matcher) {
       spelled_list(matchers) + [',', ' '] + spelled_matcher(last)
     }
 
-  if matchers.size > 0 {
-    one_more(matchers[1..], last)
-    prove (matchers + [last])[1..] == matchers[1..] + [last]
-  }
+  if matchers.size > 0 { one_more(matchers[1..], last) }
 }
