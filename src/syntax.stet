@@ -105,6 +105,14 @@ pub fn read(text: Str) -> List<Matcher> {
     }
 
     (matcher, after) = read_matcher(rest)
+
+    // Without this step, the proof takes a long search.
+    prove every meant: List<Matcher> {
+      if matchers.size + 1 < meant.size and chars == spelled_list(meant) {
+        after == [',', ' '] + spelled_list(meant[matchers.size + 1..]) and not after[2].is_space()
+      }
+    }
+
     matchers.push(matcher)
     rest = skip_spaces(after)
     next = rest.first() else return matchers
