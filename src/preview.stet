@@ -22,13 +22,15 @@ pub fn lines(matchers: [Matcher], firing: [Alert]) -> List<Text> {
   section("Would leave", preview.left.map(alert_line))
     + section("Would mute", preview.muted.map(alert_line))
     + section("Matchers", List.filled_by(matchers.size, at => matcher_line(at, matchers[at])))
-    + ["Mutes {preview.muted.size} of {firing.size.with_noun("firing alert", "firing alerts")}."]
+    + [
+      "Mutes {preview.muted.size.with_commas()} of {firing.size.with_noun("firing alert", "firing alerts")}.",
+    ]
     + warnings(matchers, preview)
 }
 
 fn section(title: Str, items: [Text]) -> List<Text> {
   if items.is_empty() { return ["{title}: none"] }
-  ["{title} ({items.size}):"] + items.map(item => "  {item}")
+  ["{title} ({items.size.with_commas()}):"] + items.map(item => "  {item}")
 }
 
 fn matcher_line(at: Int, matcher: Matcher) -> Text { "{at + 1}. {syntax.write_matcher(matcher)}" }

@@ -1,0 +1,18 @@
+#!/bin/sh
+# Previews 100,000 alerts, and writes a matcher whose value is a megabyte long.
+set -eu
+
+awk 'BEGIN {
+  printf "["
+  for (i = 0; i < 100000; i++) {
+    zone = i % 2 ? ", \"zone\": \"east\"" : ""
+    printf "%s{\"labels\": {\"host\": \"db-%d\"%s}}", (i ? "," : ""), i, zone
+  }
+  print "]"
+}' > alerts
+matchers="host^=db-, zone!=east, note!=\"$(head -c 1000000 /dev/zero | tr '\0' ' ')\""
+
+printf '%s\ndone\n1h\nwhy\n' "$matchers" | "$PROGRAM" alerts > out 2> err
+printf 'matchers: %s\nduration: 1h0m0s\ncomment: why\n' "$matchers" | cmp - out
+grep -qx 'Mutes 50,000 of 100,000 firing alerts.' err
+test "$(grep -c '^  host=db-' err)" = 100000
