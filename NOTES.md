@@ -17,3 +17,23 @@
 4. The matcher text that's written, read back, gives the same matchers.
 5. The silence that's written has the matchers that I last previewed. A line that's refused changes
    none of them.
+
+## Other rules
+- With no matchers, every alert is previewed as muted, and `done` is refused.
+- A silence that mutes nothing that's firing is accepted, since maintenance hasn't begun yet.
+- The preview lists every alert, in the file's order, with its labels sorted and the empty ones
+  left out.
+- Matching is exact: case counts, and there are no patterns. Completion ignores accents, and case
+  too until a capital is typed.
+- Completion is by Tab, and draws on all the firing alerts, not just those muted so far. It offers
+  `""` when only some alerts have the label, except after `^=`.
+- `zone=` means `zone=""`. A command's name followed by an operator is a label, as in `done=yes`.
+- An edit may replace a matcher with several, and a blank line keeps it. Repeated matchers are kept.
+- A duration is above zero and has a unit. A comment is one line, isn't blank and has no control
+  characters. Neither has a default.
+- On a terminal, a line with a mistake can be corrected. Piped input stops at its first mistake and
+  writes nothing, since skipping a matcher would mute too much.
+- An alerts file is refused if an alert has no `labels`, a value that isn't a string, or the same
+  label twice.
+- History lasts for one run. No file is written.
+- If standard output fails, the silence is shown on standard error.
