@@ -7,7 +7,10 @@ import ./syntax
 pub type Length = Duration where it > 0s
 
 // A line break in a comment could pass for another line of the silence.
-pub type Comment = Text where not it.is_blank() and not it.has_controls()
+pub type Comment = Text where not it.is_blank() and not it.has_controls() and not has_separators(it)
+
+// Unicode's line and paragraph separators break a line, though they aren't control characters.
+fn has_separators(text: Str) -> Bool { text.char_list().any(c => c is '\u{2028}' | '\u{2029}') }
 
 pub type Silence {
   pub readonly matchers: List<Matcher>,

@@ -64,5 +64,13 @@ test "a duration needs a unit, and has to be above zero" {
 
 test "a comment can't be blank, or add a line to the silence" {
   var bench = after(["a=1", "done", "1h"])
-  expect bench.enter(each("", " ", "why\nmatchers: b=2")) fails Refusal { .. }
+  expect bench.enter(each("", " ", "\u{3000}")) fails Refusal { .. }
+  line_break = each("\n", "\r", "\u{b}", "\u{c}", "\u{85}", "\u{2028}", "\u{2029}")
+  expect bench.enter("why{line_break}matchers: b=2") fails Refusal { .. }
+}
+
+test "a comment can be in any script, with the marks that set its direction" {
+  var bench = after(["a=1", "done", "1h"])
+  comment = each("mise à jour – 数据库", "\u{200f}שדרוג db-1")
+  expect bench.enter(comment) is :finish(silence) and silence.comment == comment
 }
