@@ -28,6 +28,7 @@
 - Completion is by Tab, and draws on all the firing alerts, not just those muted so far. It offers
   `""` when only some alerts have the label, except after `^=`.
 - `zone=` means `zone=""`. A command's name followed by an operator is a label, as in `done=yes`.
+- A byte order mark in a name or a value needs quotes, and is written as `\ufeff`.
 - An edit may replace a matcher with several, and a blank line keeps it. Repeated matchers are kept.
 - A duration is above zero and has a unit. A comment is one line, isn't blank and has no control
   characters. U+2028 and U+2029 count as line breaks. Neither has a default.

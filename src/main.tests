@@ -1,7 +1,8 @@
 // These tests run the real main on a simulated machine.
 import extra/tui
 import server/scenarios { HostProcess, becomes_true, CommandResult, run_command, start_command }
-import ./matchers { Operator }
+import ./matchers { Matcher, Operator }
+import ./syntax
 
 const example: [u8] = embed "../examples/alerts.json"
 const greeting = "Loaded 5 firing alerts. Type a matcher such as service=billing, or help.\n"
@@ -257,4 +258,50 @@ test "a terminal that can't edit gets plain prompts, and survives a mistake" wit
       expect app.wait_for_exit(1s) == 1
     },
   )
+}
+
+fn paste(text: Str) -> Text { "\u{1b}[200~{text}\u{1b}[201~" }
+
+// Characters that something between the writer and the reader might drop or change.
+const fragile: List<Text> = [
+  "\u{feff}",  // A byte order mark is dropped from the start of piped input.
+  "\u{200b}",
+  "\u{301}",
+  "\u{fffd}",
+  "\u{a0}",
+  "\u{2028}",
+  "\t",
+  "\r",
+  "\u{0}",
+  "\u{1f525}",
+]
+
+fn fragile_matcher(word: Str) -> Text {
+  syntax.write([Matcher { name: word + "a", operator: :equals, value: word }])
+}
+
+fn silence_text(matchers: Str) -> Text { "matchers: {matchers}\nduration: 1h0m0s\ncomment: c\n" }
+
+test "a written matcher survives being piped in, and being previewed" with scenarios {
+  written = fragile_matcher(each(fragile))
+  with_tool(() => {
+    outcome = piped([written, "done", "1h", "c"])
+    expect outcome.stdout == silence_text(written)
+    expect outcome.stderr.contains("\n  1. {written}\n")
+  })
+}
+
+test "a written matcher survives being pasted, and an edit that changes nothing" with scenarios {
+  written = fragile_matcher(each(fragile))
+  with_tool(() => {
+    app = start_on_terminal()
+    press(app, "{paste(written)}\r", "alerts.\nmatcher>")
+    app.type_text("edit 1\r")
+    expect becomes_true(1s, () => screen(app).contains("edit 1>"))
+    press(app, "\r", "alerts.\nmatcher>")
+    press(app, "done\r", "duration>")
+    press(app, "1h\r", "comment>")
+    app.type_text("c\r")
+    expect (app.wait_for_exit(1s), app.stdout()) == (0, silence_text(written))
+  })
 }

@@ -24,9 +24,10 @@ pub table Problem.message(self) -> Text {
 
 // Besides the syntax's own characters, this leaves out those of patterns and of other tools'
 // quoting, so that host=~db.* or host='db' is refused and not taken literally.
-fn is_bare(c: Char) -> Bool {
-  not (c.is_space() or c.is_unsafe_to_print() or is_reserved(c))
-}
+fn is_bare(c: Char) -> Bool { not (c.is_space() or needs_code(c) or is_reserved(c)) }
+
+// A byte order mark is dropped from the start of piped input, which would rename the first label.
+fn needs_code(c: Char) -> Bool { c.is_unsafe_to_print() or c == '\u{feff}' }
 
 fn is_reserved(c: Char) -> Bool {
   c is '=' | '!' | '^' | ',' | '"' | '\\' | '\'' | '~' | '*' | '{' | '}'
@@ -77,7 +78,7 @@ fn escape(c: Char) -> List<Char> {
 
   code = Int(c)
   if c is '"' | '\\' { return ['\\', c] }
-  if not c.is_unsafe_to_print() or code > 0xffff { return [c] }
+  if not needs_code(c) or code > 0xffff { return [c] }
   ['\\', 'u', hex(code / 0x1000), hex(code / 0x100 % 16), hex(code / 16 % 16), hex(code % 16)]
 }
 

@@ -26,6 +26,7 @@ test "a word is quoted only if it has to be" {
   expect write_word("a, b=c") == `"a, b=c"`
   expect write_word(`C:\ "x"`) == `"C:\\ \"x\""`
   expect write_word("a\n\u{1b}\u{9b}\u{202e}") == `"a\u000a\u001b\u009b\u202e"`
+  expect write_word("\u{feff}a") == `"\ufeffa"`
 }
 
 test "a mistake is refused, and not taken as part of a value" {

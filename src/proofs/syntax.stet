@@ -7,7 +7,7 @@ spec fn chars_of(text: Str) -> [Char] { text.chars.remaining() }
 spec fn spelled_char(c: Char) -> [Char] {
   code = Int(c)
   if c is '"' | '\\' { return ['\\', c] }
-  if not c.is_unsafe_to_print() or code > 0xffff { return [c] }
+  if not needs_code(c) or code > 0xffff { return [c] }
   ['\\', 'u', hex(code / 0x1000), hex(code / 0x100 % 16), hex(code / 16 % 16), hex(code % 16)]
 }
 
