@@ -22,7 +22,7 @@ recall earlier lines, Ctrl-C backs out of a line or a question, and Ctrl-D leave
 
 A missing label counts as empty, so `zone!=east` matches an alert with no zone, and `zone=""` finds
 those alerts. A name or a value needs double quotes if it has a space or any of `=!^,"\'~*{}`.
-Inside them, the escapes are `\"`, `\\` and codes such as `\u000a`.
+Inside them, the escapes are `\"`, `\\` and codes such as `\u000a` or `\U0001f525`.
 
 Lines can be piped in too:
 

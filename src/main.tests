@@ -264,7 +264,8 @@ fn paste(text: Str) -> Text { "\u{1b}[200~{text}\u{1b}[201~" }
 
 // Characters that something between the writer and the reader might drop or change.
 const fragile: List<Text> = [
-  "\u{feff}",  // A byte order mark is dropped from the start of piped input.
+  "\u{feff}",    // A byte order mark is dropped from the start of piped input.
+  "\u{10fe80}",  // Standard error takes this for a byte of a file's name, and escapes it.
   "\u{200b}",
   "\u{301}",
   "\u{fffd}",

@@ -33,8 +33,14 @@ fn is_reserved(c: Char) -> Bool {
   c is '=' | '!' | '^' | ',' | '"' | '\\' | '\'' | '~' | '*' | '{' | '}'
 }
 
+// No line break, and nothing else that a terminal would act on or a pipe would drop.
+pub spec fn is_printable(chars: [Char]) -> Bool {
+  every c in chars { not c.is_unsafe_to_print() and c != '\u{feff}' }
+}
+
 pub fn write(matchers: [Matcher]) -> Text {
   claim chars_of(result) == spelled_list(matchers)
+  claim is_printable(chars_of(result))
 
   var text = ""
   for at, matcher in matchers {
@@ -51,13 +57,14 @@ pub fn write(matchers: [Matcher]) -> Text {
 
 pub fn write_matcher(matcher: Matcher) -> Text {
   claim chars_of(result) == spelled_matcher(matcher)
+  claim is_printable(chars_of(result))
 
   write_word(matcher.name) + matcher.operator.symbol + write_word(matcher.value)
 }
 
-// The result has no line break, and nothing else that a terminal would act on.
 pub fn write_word(word: Str) -> Text {
   claim chars_of(result) == spelled_word(chars_of(word))
+  claim is_printable(chars_of(result))
 
   chars = word.char_list()
   if not chars.is_empty() and chars.all(is_bare) { return word }
@@ -72,14 +79,21 @@ pub fn write_word(word: Str) -> Text {
   text_of(written)
 }
 
-// The only unsafe characters above U+FFFF are for private use, and a terminal doesn't act on them.
 fn escape(c: Char) -> List<Char> {
   claim result == spelled_char(c)
 
   code = Int(c)
   if c is '"' | '\\' { return ['\\', c] }
-  if not needs_code(c) or code > 0xffff { return [c] }
-  ['\\', 'u', hex(code / 0x1000), hex(code / 0x100 % 16), hex(code / 16 % 16), hex(code % 16)]
+  if not needs_code(c) { return [c] }
+  if code <= 0xffff { return ['\\', 'u'] + four_digits(code) }
+  ['\\', 'U'] + four_digits(code / 0x10000) + four_digits(code % 0x10000)
+}
+
+fn four_digits(code: Int) -> List<Char> {
+  require 0 <= code <= 0xffff
+  claim result == spelled_digits(code)
+
+  [hex(code / 0x1000), hex(code / 0x100 % 16), hex(code / 16 % 16), hex(code % 16)]
 }
 
 fn hex(digit: Int) -> Char {
@@ -213,17 +227,26 @@ fn read_char(input: [Char]) -> (Char, [Char]) {
   match input {
     [] => fail Problem.unclosed_quote
     ['\\', '"' | '\\', ..] => (input[1], input[2..])
-    ['\\', 'u', a, b, c, d, ..] => (from_hex(a, b, c, d) else fail Problem.bad_escape, input[6..])
+    ['\\', 'u', a, b, c, d, ..] => (char_of(from_hex(a, b, c, d)), input[6..])
+    ['\\', 'U', a, b, c, d, e, f, g, h, ..] => {
+      (char_of(from_hex(a, b, c, d) * 0x10000 + from_hex(e, f, g, h)), input[10..])
+    }
     ['\\', ..] => fail Problem.bad_escape
     [c, ..] => (c, input[1..])
   }
 }
 
-fn from_hex(a: Char, b: Char, c: Char, d: Char) -> Char? {
-  high = (try a.to_digit(16)) * 16 + (try b.to_digit(16))
-  low = (try c.to_digit(16)) * 16 + (try d.to_digit(16))
-  Char.of(u32(high * 0x100 + low))
+fn from_hex(a: Char, b: Char, c: Char, d: Char) -> Int {
+  claim every code in 0..=0xffff {
+    if spelled_digits(code) == [a, b, c, d] { succeeds and result == code }
+  }
+
+  digit_of(a) * 0x1000 + digit_of(b) * 0x100 + digit_of(c) * 16 + digit_of(d)
 }
+
+fn digit_of(c: Char) -> Int { c.to_digit(16) else fail Problem.bad_escape }
+
+fn char_of(code: Int) -> Char { Char.of(u32(code)) else fail Problem.bad_escape }
 
 fn skip_spaces(input: [Char]) -> [Char] {
   input[input.find_where(c => not c.is_space()) else input.size..]

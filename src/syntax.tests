@@ -27,6 +27,7 @@ test "a word is quoted only if it has to be" {
   expect write_word(`C:\ "x"`) == `"C:\\ \"x\""`
   expect write_word("a\n\u{1b}\u{9b}\u{202e}") == `"a\u000a\u001b\u009b\u202e"`
   expect write_word("\u{feff}a") == `"\ufeffa"`
+  expect write_word("\u{10fe80}\u{1f525}") == `"\U0010fe80🔥"`
 }
 
 test "a mistake is refused, and not taken as part of a value" {
@@ -39,6 +40,7 @@ test "a mistake is refused, and not taken as part of a value" {
   expect read("a='b'") fails :needs_quotes('\'')
   expect read(each(`a="b`, `a="b\"`, `"a=b`)) fails :unclosed_quote
   expect read(each(`a="\x"`, `a="\u12"`, `a="\u12zz"`, `a="\ud800"`, `a="\`)) fails :bad_escape
+  expect read(each(`a="\U0010fe8"`, `a="\U00110000"`, `a="\Uffffffff"`)) fails :bad_escape
 }
 
 // The characters that the syntax gives a meaning to, and some that it has to escape.
@@ -50,6 +52,7 @@ table Piece  | text: Str {
   wide_space | "\u{3000}"
   newline    | "\n"
   direction  | "\u{202e}"
+  raw_byte   | "\u{10fe80}"
   quote      | "\""
   backslash  | "\\"
   comma      | ","

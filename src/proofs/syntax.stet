@@ -5,15 +5,25 @@ part of syntax
 spec fn chars_of(text: Str) -> [Char] { text.chars.remaining() }
 
 spec fn spelled_char(c: Char) -> [Char] {
+  claim is_printable(result)
+
   code = Int(c)
   if c is '"' | '\\' { return ['\\', c] }
-  if not needs_code(c) or code > 0xffff { return [c] }
-  ['\\', 'u', hex(code / 0x1000), hex(code / 0x100 % 16), hex(code / 16 % 16), hex(code % 16)]
+  if not needs_code(c) { return [c] }
+  if code <= 0xffff { return ['\\', 'u'] + spelled_digits(code) }
+  ['\\', 'U'] + spelled_digits(code / 0x10000) + spelled_digits(code % 0x10000)
+}
+
+spec fn spelled_digits(code: Int) -> [Char] {
+  require 0 <= code <= 0xffff
+
+  [hex(code / 0x1000), hex(code / 0x100 % 16), hex(code / 16 % 16), hex(code % 16)]
 }
 
 // What follows a word's opening quote.
 spec fn spelled_quoted(word: [Char]) -> [Char] {
   claim result.size > 0
+  claim is_printable(result)
 
   first = word.first() else return ['"']
   spelled_char(first) + spelled_quoted(word[1..])
