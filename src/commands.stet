@@ -1,4 +1,6 @@
 // The commands that can be typed at the matcher prompt.
+import ./matchers { Matcher }
+import ./syntax
 
 pub table Command | usage: Str | purpose: Str {
   revise          | "edit N"   | "change matcher N"
@@ -16,6 +18,10 @@ const operator_starts = ascii_set("=!^")
 // Returns the command that a line begins with, and the rest of the line. A word that's followed by
 // an operator is a label's name, so `show = yes` isn't a command.
 pub fn split(line: Str) -> (Command, Str)? {
+  claim if result is some((command, _)) {
+    syntax.begins_with_word(line.bytes, command.word().bytes)
+  }
+
   (word, after) = line.trim().cut(' ')
   rest = (after else "").trim()
   if rest.get(0) is some(first) and operator_starts.has(first) { return none }
@@ -36,4 +42,15 @@ pub fn help() -> List<Text> {
   ]
     + Command.all.map(command => "  {command.usage.pad_end(12)}  {command.purpose}")
     + ["Tab completes a name or a value, Up recalls a line, and Ctrl-C backs out."]
+}
+
+// Written matchers are never taken for a command, even if a label has a command's name.
+pub proof fn written_is_no_command(line: Str, matchers: [Matcher]) {
+  require syntax.is_written(line, matchers)
+
+  claim split(line) is none
+
+  if split(line) is some((command, _)) {
+    syntax.written_is_not_a_word(line, matchers, command.word().bytes)
+  }
 }

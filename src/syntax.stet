@@ -33,6 +33,11 @@ fn is_reserved(c: Char) -> Bool {
   c is '=' | '!' | '^' | ',' | '"' | '\\' | '\'' | '~' | '*' | '{' | '}'
 }
 
+// Whether the text is what `write` gives for these matchers, of which there's at least one.
+pub spec fn is_written(text: Str, matchers: [Matcher]) -> Bool {
+  matchers.size > 0 and chars_of(text) == spelled_list(matchers)
+}
+
 // No line break, and nothing else that a terminal would act on or a pipe would drop.
 pub spec fn is_printable(chars: [Char]) -> Bool {
   every c in chars { not c.is_unsafe_to_print() and c != '\u{feff}' }
@@ -105,7 +110,7 @@ fn hex(digit: Int) -> Char {
 // Reads one or more matchers, with commas between them.
 pub fn read(text: Str) -> List<Matcher> {
   claim every meant: List<Matcher> {
-    if meant.size > 0 and chars_of(text) == spelled_list(meant) { succeeds and result == meant }
+    if is_written(text, meant) { succeeds and result == meant }
   }
 
   chars = text.char_list()
@@ -264,4 +269,12 @@ pub proof fn reads_back(matchers: [Matcher]) {
   require matchers.size > 0
 
   claim read(write(matchers)) == matchers
+}
+
+// Whether the text's first word is just lowercase letters, as a command's is.
+pub spec fn begins_with_word(text: [u8], word: [u8]) -> Bool {
+  word.size > 0
+    and (every byte in word { 'a' <= byte <= 'z' })
+    and word.is_prefix_of(text.trim())
+    and (text.trim().size == word.size or text.trim()[word.size] == ' ')
 }

@@ -55,6 +55,20 @@ pub fn Workbench.enter(edit self, line: Str) -> Reply {
   claim if succeeds and result is not :preview { @matchers == old @matchers }
   claim if succeeds and result is :finish(silence) { silence.matchers == @matchers }
 
+  // Written matchers can be pasted back, whatever their labels are called.
+  claim every meant: List<Matcher> {
+    if old @stage is :adding and syntax.is_written(line, meant) {
+      succeeds and @matchers == old @matchers + meant and @stage is :adding
+    }
+  }
+
+  prove every meant: List<Matcher> {
+    if syntax.is_written(line, meant) { not line.is_blank() and commands.split(line) is none }
+  } by {
+    syntax.written_is_not_blank(line, meant)
+    commands.written_is_no_command(line, meant)
+  }
+
   match @stage {
     :adding => @add_or_run(line)
     :editing(at) => {

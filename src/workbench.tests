@@ -10,6 +10,15 @@ test "matchers are added in order, even for a label that's named like a command"
   expect matchers_after(["a=1", "", "b!=2, c^=3", "show", "quit = 4"]) == "a=1, b!=2, c^=3, quit=4"
 }
 
+test "written matchers can be entered, whatever their labels are called" (
+  operator: matchers.Operator,
+  value: Text,
+) {
+  name = each(Command.all).word() + each("", " ", " 1", "\t1", "1")
+  meant = [Matcher { name, operator, value }, Matcher { name: value, operator, value: name }]
+  expect after([syntax.write(meant)]).matchers == meant
+}
+
 test "a line with a mistake adds none of its matchers" {
   var bench = after(["a=1"])
   expect bench.enter(each("b=2, c", "quit now")) fails Refusal { .. }

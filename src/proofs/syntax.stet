@@ -76,9 +76,7 @@ proof fn has_chars(text: Str, chars: [Char]) {
 
   claim chars_of(text) == chars
 
-  prove chars_of(text).map(c => Int(u32(c))) == utf8_chars(text.bytes) by {
-    prove text.char_list() == chars_of(text)
-  }
+  code_points(text)
 }
 
 proof fn one_more(matchers: [Matcher], last: Matcher) {
@@ -90,4 +88,64 @@ proof fn one_more(matchers: [Matcher], last: Matcher) {
     }
 
   if matchers.size > 0 { one_more(matchers[1..], last) }
+}
+
+// Where the first operator or quote is, in written matchers.
+spec fn after_bare_name(matchers: [Matcher]) -> Int {
+  require matchers.size > 0
+  claim 0 <= result < spelled_list(matchers).size
+  claim spelled_list(matchers)[result] is '=' | '!' | '^' | '"'
+  claim every at in 0..result { is_bare(spelled_list(matchers)[at]) }
+
+  name = chars_of(matchers[0].name)
+  if can_be_bare(name) { name.size } else { 0 }
+}
+
+// While a text is ASCII, its bytes are its characters.
+proof fn ascii_prefix(bytes: [u8], size: Int) {
+  require 0 <= size <= bytes.size, every at in 0..size { bytes[at] < 128 }
+
+  claim size <= utf8_chars(bytes).size
+  claim every at in 0..size { utf8_chars(bytes)[at] == bytes[at] }
+  claim if size == bytes.size { utf8_chars(bytes).size == size }
+
+  if size > 0 { ascii_prefix(bytes[1..], size - 1) }
+}
+
+pub proof fn written_is_not_blank(text: Str, matchers: [Matcher]) {
+  require is_written(text, matchers)
+
+  claim not text.is_blank()
+
+  code_points(text)
+  prove not is_blank_char(utf8_chars(text.bytes)[after_bare_name(matchers)])
+}
+
+// An operator or a quote comes before the first space, so the first word isn't just letters.
+pub proof fn written_is_not_a_word(text: Str, matchers: [Matcher], word: [u8]) {
+  require is_written(text, matchers)
+
+  claim not begins_with_word(text.bytes, word)
+
+  code_points(text)
+  prove utf8_chars(text.bytes)[after_bare_name(matchers)] is '=' | '!' | '^' | '"'
+  if begins_with_word(text.bytes, word) {
+    prove text[0] > ' ' by {
+      if text[0] < 128 { ascii_prefix(text.bytes, 1) }
+    }
+
+    prove word.is_prefix_of(text.bytes)
+    if text.size == word.size {
+      ascii_prefix(text.bytes, word.size)
+    } else {
+      prove text[word.size] <= ' '
+      ascii_prefix(text.bytes, word.size + 1)
+    }
+  }
+}
+
+proof fn code_points(text: Str) {
+  claim chars_of(text).map(c => Int(u32(c))) == utf8_chars(text.bytes)
+
+  prove text.char_list() == chars_of(text)
 }
