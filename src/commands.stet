@@ -22,6 +22,12 @@ pub fn split(line: Str) -> (Command, Str)? {
     syntax.begins_with_word(line.bytes, command.word().bytes)
   }
 
+  claim every command: Command {
+    if line == command.word() {
+      result is some((found, rest)) and found == command and rest == ""
+    }
+  }
+
   (word, after) = line.trim().cut(' ')
   rest = (after else "").trim()
   if rest.get(0) is some(first) and operator_starts.has(first) { return none }
@@ -53,4 +59,18 @@ pub proof fn written_is_no_command(line: Str, matchers: [Matcher]) {
   if split(line) is some((command, _)) {
     syntax.written_is_not_a_word(line, matchers, command.word().bytes)
   }
+}
+
+pub proof fn numbered_is_split(line: Str, command: Command, number: Int) {
+  require line.bytes == command.word().bytes + " " + signed_decimal(number)
+
+  claim split(line) is some((found, rest)) and found == command and rest.to_int() == number
+  claim not line.is_blank()
+
+  int_reads_back(number, 0)
+  digits = signed_decimal(number)
+  prove digits.size > 0 and every byte in digits { byte == '-' or '0' <= byte <= '9' }
+  prove line.trim() == line
+  prove line.bytes.find(' ') == command.word().size
+  prove digits.trim() == digits
 }

@@ -6,6 +6,8 @@ import ./matchers { Matcher, all_match }
 import ./silences { Comment, Length, Silence }
 import ./syntax
 
+part proofs/workbench
+
 // What the next line is taken as.
 pub type Stage =
   | adding              // matchers to add, or a command
@@ -23,7 +25,11 @@ pub type Reply = ask | preview | help | quit | finish(Silence)
 // Why a line wasn't accepted.
 pub data Refusal { message: Text }
 
-pub fn Workbench.new() -> Workbench { Workbench { matchers: [], stage: :adding } }
+pub fn Workbench.new() -> Workbench {
+  claim result.matchers.is_empty() and result.stage is :adding
+
+  Workbench { matchers: [], stage: :adding }
+}
 
 pub fn Workbench.label(self) -> Text {
   match @stage {
@@ -43,22 +49,102 @@ pub fn Workbench.draft(self) -> Text {
 
 // Gives up an edit, or the questions that follow `done`.
 pub fn Workbench.cancel(edit self) {
-  claim @matchers == old @matchers
+  claim @matchers == old @matchers and @stage is :adding
 
   @stage = :adding
 }
 
+spec fn is_allowed(command: Command, argument: Str, matchers: [Matcher]) -> Bool {
+  match command {
+    :revise | :remove => argument.to_int() is some(number) and 1 <= number <= matchers.size
+    :done => argument == "" and not all_match(matchers, Alert { labels: Map() })
+    :show | :help | :quit => argument == ""
+  }
+}
+
+spec fn is_carried_out(
+  command: Command,
+  argument: Str,
+  before: Workbench,
+  after: Workbench,
+  reply: Reply,
+) -> Bool {
+  match command {
+    :revise => reply is :ask and after.stage is :editing(at) and argument.to_int() == at + 1
+    :remove => reply is :preview
+      and argument.to_int() is some(number)
+      and 1 <= number <= before.matchers.size
+      and after.matchers == before.matchers.without(number - 1)
+    :show => reply is :preview and after.matchers == before.matchers
+    :done => reply is :ask and after.stage is :timing
+    :help => reply is :help and after.stage is :adding
+    :quit => reply is :quit
+  }
+}
+
+// proofs/workbench.stet follows the lines that a user types through these claims.
 pub fn Workbench.enter(edit self, line: Str) -> Reply {
   claim if fails { identical(self, old self) }
 
   // The matchers never change without a preview.
   claim if succeeds and result is not :preview { @matchers == old @matchers }
   claim if succeeds and result is :finish(silence) { silence.matchers == @matchers }
+  claim if succeeds and result is :preview { @stage is :adding }
+
+  claim if old @stage is :adding {
+    if line.is_blank() {
+      succeeds and result is :ask and @stage is :adding
+    } else if commands.split(line) is some((command, argument)) {
+      succeeds == is_allowed(command, argument, old @matchers)
+        and if succeeds { is_carried_out(command, argument, old self, self, result) }
+    } else if syntax.read(line) returns added {
+      succeeds and result is :preview and @matchers == old @matchers + added
+    } else {
+      fails
+    }
+  }
+
+  claim if old @stage is :editing(at) {
+    if line.is_blank() {
+      succeeds and result is :preview and @matchers == old @matchers
+    } else if syntax.read(line) returns added {
+      succeeds
+        and result is :preview
+        and @matchers == (old @matchers)[..at] + added + (old @matchers)[at + 1..]
+    } else {
+      fails
+    }
+  }
 
   // Written matchers can be pasted back, whatever their labels are called.
   claim every meant: List<Matcher> {
-    if old @stage is :adding and syntax.is_written(line, meant) {
-      succeeds and @matchers == old @matchers + meant and @stage is :adding
+    if syntax.is_written(line, meant) {
+      match old @stage {
+        :adding => succeeds and result is :preview and @matchers == old @matchers + meant
+        :editing(at) => succeeds
+          and result is :preview
+          and @matchers == (old @matchers)[..at] + meant + (old @matchers)[at + 1..]
+        :timing | :commenting(_) => true
+      }
+    }
+  }
+
+  claim if old @stage is :timing {
+    if time.parse_duration(line.trim()) is some(length) and length > 0s {
+      succeeds and result is :ask and @stage == :commenting(length)
+    } else {
+      fails
+    }
+  }
+
+  claim if old @stage is :commenting(length) {
+    if Comment.of(line.trim()) is some(comment) {
+      succeeds
+        and result is :finish(silence)
+        and silence.length == length
+        and silence.comment == comment
+    } else {
+      fails
     }
   }
 

@@ -1,0 +1,85 @@
+// What the lines that a user really types do, from their text to the matchers. The claims of
+// `enter` leave it to `commands.split` and `syntax.read` to say what a line means.
+part of workbench
+
+data Step { bench: Workbench, reply: Reply }
+
+// Returns none if the line is refused. A claim can't call `enter` itself, since that edits.
+fn step(take bench: Workbench, line: Str) -> Step? {
+  reply = bench.enter(line) catch _ { return none }
+  Step { bench, reply }
+}
+
+// Whether the line was accepted, and left these matchers to preview and add to.
+spec fn previews(step: Step?, matchers: [Matcher]) -> Bool {
+  step is some(next)
+    and next.bench.matchers == matchers
+    and next.bench.stage is :adding
+    and next.reply is :preview
+}
+
+// Whether the line was accepted, and only led to another question.
+spec fn asks(step: Step?, matchers: [Matcher], stage: Stage) -> Bool {
+  step is some(next)
+    and next.bench.matchers == matchers
+    and next.bench.stage == stage
+    and next.reply is :ask
+}
+
+pub proof fn pasting_adds(bench: Workbench, added: [Matcher]) {
+  require bench.stage is :adding, added.size > 0
+
+  claim previews(step(bench, syntax.write(added)), bench.matchers + added)
+
+  prove syntax.is_written(syntax.write(added), added)
+}
+
+pub proof fn remove_takes_out(bench: Workbench, line: Str, number: Int) {
+  require bench.stage is :adding, line.bytes == "remove " + signed_decimal(number)
+
+  claim if 1 <= number <= bench.matchers.size {
+    previews(step(bench, line), bench.matchers.without(number - 1))
+  } else {
+    step(bench, line) is none
+  }
+
+  commands.numbered_is_split(line, :remove, number)
+}
+
+pub proof fn edit_chooses(bench: Workbench, line: Str, number: Int) {
+  require bench.stage is :adding, line.bytes == "edit " + signed_decimal(number)
+
+  claim if 1 <= number <= bench.matchers.size {
+    asks(step(bench, line), bench.matchers, :editing(number - 1))
+  } else {
+    step(bench, line) is none
+  }
+
+  commands.numbered_is_split(line, :revise, number)
+}
+
+// To accept the text that an edit starts with changes nothing.
+pub proof fn draft_keeps(bench: Workbench, at: Size) {
+  require bench.stage == :editing(at)
+
+  claim previews(step(bench, bench.draft()), bench.matchers)
+
+  prove syntax.is_written(bench.draft(), [bench.matchers[at]])
+}
+
+// A matcher is only lost by `remove` or by an edit, since to lose one could mute more.
+pub proof fn nothing_else_removes(bench: Workbench, line: Str) {
+  require bench.stage is not :editing(_), commands.split(line) is not some((:remove, _))
+
+  claim if step(bench, line) is some(next) { bench.matchers.is_prefix_of(next.bench.matchers) }
+}
+
+pub proof fn done_accepts(bench: Workbench) {
+  require bench.stage is :adding
+
+  claim if all_match(bench.matchers, Alert { labels: Map() }) {
+    step(bench, "done") is none
+  } else {
+    asks(step(bench, "done"), bench.matchers, :timing)
+  }
+}
