@@ -12,5 +12,9 @@ pub fn Alert.value(self, name: Str) -> Str { @labels.get(name) else "" }
 
 // Returns the names of the labels that aren't empty, sorted.
 pub fn Alert.names(self) -> List<Text> {
+  claim every name: Text {
+    result.has(name) == (@labels.get(name) is some(value) and not value.is_empty())
+  }
+
   @labels.keys().filter(name => not @value(name).is_empty()).sorted()
 }
