@@ -2,6 +2,7 @@
 import extra/tui
 import server/scenarios { HostProcess, becomes_true, CommandResult, run_command, start_command }
 import ./matchers { Matcher, Operator }
+import ./silences
 import ./syntax
 
 const example: [u8] = embed "../examples/alerts.json"
@@ -141,21 +142,54 @@ fn Labels.json(self, id: Int) -> Text {
   "\{\"labels\": \{{members}}}"
 }
 
-// The ids of the alerts in the last preview's muted list.
-fn last_muted(shown: Str) -> List<Int> {
-  section = (shown.cut_last_text("Would mute").1 else "").cut_text("Matchers").0
-  section.lines().filter_map(line => (try line.cut_text("id=").1).to_int())
+fn Labels.shown(self, id: Int) -> Text {
+  var line = ""
+  if @a is some(value) and value is not :empty { line += "a={value.text}, " }
+  if @b is some(value) and value is not :empty { line += "b={value.text}, " }
+  line + "id={id}"
+}
+
+fn is_too_broad(rules: [Rule]) -> Bool {
+  rules.all(rule => rule.holds(Labels { a: none, b: none }))
+}
+
+fn model_section(title: Str, items: [Text]) -> Text {
+  if items.is_empty() { return "{title}: none\n" }
+  "{title} ({items.size}):\n" + items.map(item => "  {item}\n").join("")
+}
+
+fn model_preview(rules: [Rule], firing: [Labels]) -> Text {
+  var muted = List<Text>(), left = List<Text>(), numbered = List<Text>()
+  for id, labels in firing {
+    edit list = if rules.all(rule => rule.holds(labels)) { muted } else { left }
+    list.push(labels.shown(id))
+  }
+
+  for at, rule in rules { numbered.push("{at + 1}. {rule.typed()}") }
+  noun = if firing.size == 1 { "alert" } else { "alerts" }
+  warning = if is_too_broad(rules) {
+    "Not ready: {silences.too_broad_message}.\n"
+  } else if left.is_empty() and not firing.is_empty() {
+    "Careful: that's every firing alert.\n"
+  } else {
+    ""
+  }
+
+  model_section("Would leave", left)
+    + model_section("Would mute", muted)
+    + model_section("Matchers", numbered)
+    + "Mutes {muted.size} of {firing.size} firing {noun}.\n{warning}"
 }
 
 test "matches a simple model" (firing: List<Labels>, steps: List<Step>) with scenarios {
-  var rules = List<Rule>(), lines = List<Text>()
+  var rules = List<Rule>(), lines: List<Text> = ["show"], shown = model_preview([], firing)
   for step in steps {
     match step {
       :add(rule) => {
         rules.push(rule)
         lines.push(rule.typed())
       }
-      _ if rules.is_empty() => {}
+      _ if rules.is_empty() => continue
       :replace(n, rule) => {
         at = Int(n) % rules.size
         rules[at] = rule
@@ -167,15 +201,21 @@ test "matches a simple model" (firing: List<Labels>, steps: List<Step>) with sce
         lines.push("remove {at + 1}")
       }
     }
+
+    shown += model_preview(rules, firing)
   }
 
-  ids = List.filled_by(firing.size, id => id)
-  is_refused = rules.all(rule => rule.holds(Labels { a: none, b: none }))
+  is_refused = is_too_broad(rules)
+  if is_refused {
+    shown += "silence: line {lines.size + 1}: {silences.too_broad_message}\n"
+  }
+
   written = "matchers: {rules.map(rule => rule.typed()).join(", ")}\nduration: 5m0s\ncomment: c\n"
   with_tool(() => {
-    scenarios.write_file("alerts", "[{ids.map(id => firing[id].json(id)).join(",")}]")
-    outcome = piped(["show"] + lines + ["done", "5m", "c"])
-    expect last_muted(outcome.stderr) == ids.filter(id => rules.all(rule => rule.holds(firing[id])))
+    alerts_json = List.filled_by(firing.size, id => firing[id].json(id)).join(",")
+    scenarios.write_file("alerts", "[{alerts_json}]")
+    outcome = piped(lines + ["done", "5m", "c"])
+    expect outcome.stderr.cut('\n').1 == shown  // All that follows the greeting.
     expect (outcome.exit_code, outcome.stdout) == if is_refused { (1, "") } else { (0, written) }
   })
 }

@@ -22,6 +22,11 @@ test "every alert is listed once, as muted or as left" {
   ]
 }
 
+test "an alert's labels are sorted, and the empty ones are left out" {
+  expect alert_line(alert([("c", "3"), ("a", "1"), ("d", ""), ("b", "2")])) == "a=1, b=2, c=3"
+  expect alert_line(alert([("a", "")])) == "(no labels)"
+}
+
 test "muting every firing alert gets a warning, unless there are none" {
   matchers = syntax.read("host=db-1")
   expect lines(matchers, [alert([("host", "db-1")])]).last()
