@@ -1,4 +1,5 @@
 // The commands that can be typed at the matcher prompt.
+import unicode
 import ./matchers { Matcher }
 import ./syntax
 
@@ -30,12 +31,12 @@ pub fn split(line: Str) -> (Command, Str)? {
 
   (word, after) = line.trim().cut(' ')
   rest = (after else "").trim()
-  if rest.get(0) is some(first) and operator_starts.has(first) { return none }
+  if unicode.trim(rest).get(0) is some(first) and operator_starts.has(first) { return none }
   (try Command.all.first_where(command => command.word() == word), rest)
 }
 
 expect split(" show ") == (:show, "")
-expect split(each("show=yes", "show != yes", "shows", "")) is none
+expect split(each("show=yes", "show != yes", "show \u{a0}=yes", "shows", "")) is none
 
 pub fn help() -> List<Text> {
   [
@@ -64,7 +65,7 @@ pub proof fn written_is_no_command(line: Str, matchers: [Matcher]) {
 pub proof fn numbered_is_split(line: Str, command: Command, number: Int) {
   require line.bytes == command.word().bytes + " " + signed_decimal(number)
 
-  claim split(line) is some((found, rest)) and found == command and rest.to_int() == number
+  claim split(line) is some((found, rest)) and found == command and parsed_int(rest) == number
   claim not line.is_blank()
 
   int_reads_back(number, 0)

@@ -56,9 +56,22 @@ fn find_place(before: Str) -> Place? {
   :value(after_spaces(before, start), matcher.name, matcher.operator)
 }
 
-fn after_spaces(text: Str, at: Size) -> Size { text.size - text[at..].trim_start().size }
+// Skips the spaces that the reader would, which aren't only ASCII.
+fn after_spaces(text: Str, at: Size) -> Size {
+  var end = at
+  for c in text[at..].chars {
+    if not c.is_space() { break }
+    end += c.utf8_size()
+  }
 
-// Returns what a partly typed word says, without its quotes and escapes.
+  end
+}
+
+// Returns what a partly typed word says, without its quotes and escapes. An escape that isn't
+// finished is left out.
 fn letters(typed: Str) -> Text {
-  syntax.word_of(typed) else syntax.word_of(typed + "\"") else typed
+  syntax.word_of(typed)
+    else syntax.word_of(typed + "\"")
+    else syntax.word_of(typed.cut_last('\\').0 + "\"")
+    else typed
 }
