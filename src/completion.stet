@@ -2,14 +2,36 @@
 import extra/fuzzy
 import extra/term_ui { Completions }
 import ./alerts { Alert }
-import ./matchers { Operator }
+import ./matchers { Matcher, Operator, is_match }
 import ./syntax
 
 // What the text before the cursor ends in. `start` is where that word begins.
 type Place = name(start: Size) | value(start: Size, name: Text, operator: Operator)
 
+spec fn is_firing_name(firing: [Alert], name: Str) -> Bool {
+  any alert in firing {
+    alert.labels.get(name) is some(value) and not value.is_empty()
+  }
+}
+
+spec fn is_firing_value(firing: [Alert], name: Text, value: Text) -> Bool {
+  any alert in firing { is_match(Matcher { name, operator: :equals, value }, alert) }
+}
+
+spec fn fits(firing: [Alert], place: Place, word: Text) -> Bool {
+  match place {
+    :name(_) => is_firing_name(firing, word)
+    :value(_, name, _) => is_firing_value(firing, name, word)
+  }
+}
+
 // Returns the words that could replace the one before the cursor, with the best first.
 pub fn complete(firing: [Alert], before: Str) -> Completions {
+  claim every candidate in result.candidates {
+    find_place(before) is some(place)
+      and any word: Text { syntax.spells(candidate, word) and fits(firing, place, word) }
+  }
+
   place = find_place(before) else return Completions { start: 0, candidates: [] }
   (start, words) = match place {
     :name(start) => (start, names(firing))
@@ -21,12 +43,24 @@ pub fn complete(firing: [Alert], before: Str) -> Completions {
 }
 
 fn names(firing: [Alert]) -> List<Text> {
+  claim every name: Text { result.has(name) == is_firing_name(firing, name) }
+
   Set.of(firing.flat_map(alert => alert.names())).keys().sorted()
 }
 
 fn values(firing: [Alert], name: Str, operator: Operator) -> List<Text> {
+  claim every value in result { is_firing_value(firing, name, value) }
+  claim every alert in firing {
+    alert.value(name).is_empty() or result.has(alert.value(name))
+  }
+
   var found = Set<Text>()
-  for alert in firing { found.add(alert.value(name)) }
+  for at, alert in firing {
+    invariant every value in found { is_firing_value(firing, name, value) }
+    invariant every earlier in firing[..at] { found.has(earlier.value(name)) }
+
+    found.add(alert.value(name))
+  }
 
   // The empty value is no use as a prefix, or for a label that no alert has, which may be a typo.
   if operator is :starts_with or found.size == 1 { _ = found.swap_remove("") }

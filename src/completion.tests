@@ -163,7 +163,7 @@ test "whatever was typed, a completion that's accepted is a firing alert's" (
   keys: List<Key>,
 ) {
   firing = alerts_of(labels + [[(Word.plain, Word.quoted), (Word.spaced, Word.matchers)]])
-  before = keys.map(key => key.text).join("")
+  before = keys.map(key => key.text).join("") + each("", "a=", ",", `,"a b"!=`)
   found = complete(firing, before)
   for candidate in found.candidates {
     line = before[..found.start] + candidate

@@ -38,6 +38,9 @@ pub spec fn is_written(text: Str, matchers: [Matcher]) -> Bool {
   matchers.size > 0 and chars_of(text) == spelled_list(matchers)
 }
 
+// Whether the text is what `write_word` gives for this name or value.
+pub spec fn spells(text: Str, word: Str) -> Bool { chars_of(text) == spelled_word(chars_of(word)) }
+
 // No line break, and nothing else that a terminal would act on or a pipe would drop.
 pub spec fn is_printable(chars: [Char]) -> Bool {
   every c in chars { not c.is_unsafe_to_print() and c != '\u{feff}' }
@@ -68,7 +71,7 @@ pub fn write_matcher(matcher: Matcher) -> Text {
 }
 
 pub fn write_word(word: Str) -> Text {
-  claim chars_of(result) == spelled_word(chars_of(word))
+  claim spells(result, word)
   claim is_printable(chars_of(result))
 
   chars = word.char_list()
@@ -146,8 +149,18 @@ pub fn read(text: Str) -> List<Matcher> {
 
 // Returns none unless the text is exactly one word.
 pub fn word_of(text: Str) -> Text? {
+  claim every meant: Text {
+    if spells(text, meant) { result == meant }
+  }
+
   chars = text.char_list()
   (word, rest) = read_word(chars) catch _ { return none }
+  prove every meant: Text {
+    if chars_of(meant) == chars_of(word) { meant == word }
+  } by {
+    same_chars(meant, word)
+  }
+
   if rest.is_empty() { word } else { none }
 }
 
