@@ -47,7 +47,34 @@ pub proof fn unrelated_alerts_are_left(silence: Silence, alert: Alert) {
   claim not mutes(silence.matchers, alert)
 }
 
+// All that Unicode takes for the end of a line.
+spec fn is_line_break(code: Int) -> Bool { code is 0x0a..=0x0d | 0x85 | 0x2028 | 0x2029 }
+
+spec fn is_one_line(text: Str) -> Bool {
+  every code in utf8_chars(text.bytes) { not is_line_break(code) }
+}
+
+// Neither a label nor a comment can add a line that would pass for another part of the silence.
+pub proof fn adds_no_line(silence: Silence) {
+  claim is_one_line(syntax.write(silence.matchers))
+  claim is_one_line(silence.comment)
+
+  syntax.code_points(syntax.write(silence.matchers))
+}
+
 pub fn Silence.written(self) -> Text {
+  claim any matchers: Text {
+    syntax.is_written(matchers, @matchers)
+      and result.bytes
+        == "matchers: "
+          + matchers.bytes
+          + "\nduration: "
+          + time.format_duration(@length).bytes
+          + "\ncomment: "
+          + @comment.bytes
+          + "\n"
+  }
+
   "matchers: {syntax.write(@matchers)}\n"
     + "duration: {time.format_duration(@length)}\n"
     + "comment: {@comment}\n"

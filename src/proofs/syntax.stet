@@ -144,7 +144,7 @@ pub proof fn written_is_not_a_word(text: Str, matchers: [Matcher], word: [u8]) {
   }
 }
 
-proof fn code_points(text: Str) {
+pub proof fn code_points(text: Str) {
   claim chars_of(text).map(c => Int(u32(c))) == utf8_chars(text.bytes)
 
   prove text.char_list() == chars_of(text)
