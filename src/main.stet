@@ -6,12 +6,29 @@ import cli
 import io
 import screen_io
 import system
+import terminal
 import ./alerts { Alert }
 import ./commands
 import ./dialog { Dialog }
 import ./preview
 import ./silences { Silence }
 import ./workbench { Refusal, Reply, Workbench }
+
+// Standard output gets one silence at most, and it's the one that the conversation ended with.
+// The other exceptions are for --help and the line editor.
+claim never uses Stdout except [
+  io.write_stdout,
+  cli.read,
+  cli.report,
+  terminal.prompt,
+  screen_io.ScreenIo,
+]
+
+claim before io.write_stdout(bytes) {
+  io.write_stdout.calls.size == 0
+    and last converse returned silence
+    and bytes == silence.written().bytes
+}
 
 // Builds a silence at a prompt, with a preview of which firing alerts it would mute.
 data Options {
@@ -42,10 +59,21 @@ fn take_line(edit asker: Dialog, edit bench: Workbench, firing: [Alert]) -> Repl
 }
 
 fn converse(firing: [Alert]) -> Silence {
+  // The silence has the matchers that were last previewed, and each preview is shown.
+  claim if succeeds {
+    last preview.lines(previewed, _) returned _ and previewed == result.matchers
+  }
+
+  claim before preview.lines(_, alerts) { identical(alerts, firing) }
+  claim after preview.lines returned lines { dialog.show(lines) called }
+
   var asker = Dialog(), bench = Workbench(), line_number = 0
   count = firing.size.with_noun("firing alert", "firing alerts")
   dialog.show(["Loaded {count}. Type a matcher such as service=billing, or help."])
   loop {
+    invariant bench.matchers.is_empty()
+      or (last preview.lines(previewed, _) returned _ and previewed == bench.matchers)
+
     line_number += 1
     reply = take_line(edit asker, edit bench, firing) catch e {
       match e {
