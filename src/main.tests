@@ -74,6 +74,13 @@ test "alerts that can't be loaded are reported" with scenarios {
   })
 }
 
+test "a wrong command line exits with 2" with scenarios {
+  with_tool(() => {
+    outcome = run_command(each("", "alerts alerts", "alerts --force"))
+    expect (outcome.exit_code, outcome.stdout) == (2, "")
+  })
+}
+
 test "only the silence goes to standard output, and its matchers can be entered again"
     with scenarios {
   with_tool(() => {
@@ -267,6 +274,18 @@ test "Tab completes a name and then a value" with scenarios {
     press(app, "svc\t", "matcher> service")
     press(app, "=sea\t", `matcher> service="site search"`)
     press(app, "\r", "Mutes 1 of 5 firing alerts.\nmatcher>")
+  })
+}
+
+test "Tab puts no label in a comment" with scenarios {
+  with_tool(() => {
+    app = start_on_terminal()
+    press(app, "host=db-1\r", "alerts.\nmatcher>")
+    press(app, "done\r", "duration>")
+    press(app, "1h\r", "comment>")
+    app.type_text("svc\t\r")
+    expect app.wait_for_exit(1s) == 0
+    expect app.stdout() == "matchers: host=db-1\nduration: 1h0m0s\ncomment: svc\n"
   })
 }
 

@@ -25,6 +25,20 @@ test "a line with a mistake adds none of its matchers" {
   expect bench == after(["a=1"])
 }
 
+test "each mistake in a matcher is explained" {
+  (line, message) = each(
+    ("=b", "expected a label name, as in service=billing"),
+    ("a=b c", "put a comma between matchers, or quotes around a value with spaces"),
+    ("a=~b", "there are no patterns: use ^= for a prefix, or quote the value"),
+    ("a=b\u{1b}", `a value with "\u001b" in it needs double quotes`),
+    (`a="b`, "the closing quote is missing"),
+    (`a="\x"`, `a backslash begins \", \\ or a code such as \u000a`),
+  )
+
+  var bench = Workbench()
+  expect bench.enter(line) fails refusal and refusal.message == message
+}
+
 test "remove takes out one matcher, and the later ones move up" {
   expect matchers_after(["a=1, b=2, c=3", "remove 2"]) == "a=1, c=3"
   expect matchers_after(["a=1, b=2, c=3", "remove 1", "remove 2"]) == "b=2"
