@@ -118,7 +118,6 @@ pub proof fn written_is_not_blank(text: Str, matchers: [Matcher]) {
   claim not text.is_blank()
 
   code_points(text)
-  prove not is_blank_char(utf8_chars(text.bytes)[after_bare_name(matchers)])
 }
 
 // An operator or a quote comes before the first space, so the first word isn't just letters.
@@ -130,22 +129,11 @@ pub proof fn written_is_not_a_word(text: Str, matchers: [Matcher], word: [u8]) {
   code_points(text)
   prove utf8_chars(text.bytes)[after_bare_name(matchers)] is '=' | '!' | '^' | '"'
   if begins_with_word(text.bytes, word) {
-    prove text[0] > ' ' by {
-      if text[0] < 128 { ascii_prefix(text.bytes, 1) }
-    }
-
-    prove word.is_prefix_of(text.bytes)
-    if text.size == word.size {
-      ascii_prefix(text.bytes, word.size)
-    } else {
-      prove text[word.size] <= ' '
-      ascii_prefix(text.bytes, word.size + 1)
-    }
+    // The word and the space after it are ASCII, so none of them can be that character.
+    ascii_prefix(text.bytes, min(word.size + 1, text.size))
   }
 }
 
 pub proof fn code_points(text: Str) {
   claim chars_of(text).map(c => Int(u32(c))) == utf8_chars(text.bytes)
-
-  prove text.char_list() == chars_of(text)
 }

@@ -30,8 +30,6 @@ pub proof fn pasting_adds(bench: Workbench, added: [Matcher]) {
   require bench.stage is :adding, added.size > 0
 
   claim previews(step(bench, syntax.write(added)), bench.matchers + added)
-
-  prove syntax.is_written(syntax.write(added), added)
 }
 
 pub proof fn remove_takes_out(bench: Workbench, line: Str, number: Int) {
