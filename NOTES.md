@@ -31,7 +31,9 @@
 - A byte order mark in a name or a value needs quotes, and is written as `\ufeff`.
 - An edit may replace a matcher with several, and a blank line keeps it. Repeated matchers are kept.
 - A duration is above zero and has a unit. A comment is one line, isn't blank and has no control
-  characters. U+2028 and U+2029 count as line breaks. Neither has a default.
+  characters. Neither has a default.
+- U+2028 and U+2029 count as line breaks in a comment. Marks that set the text's direction are
+  allowed there, since right-to-left text needs them.
 - On a terminal, a line with a mistake can be corrected. Piped input stops at its first mistake and
   writes nothing, since skipping a matcher would mute too much.
 - An alerts file is refused if an alert has no `labels`, a value that isn't a string, or the same

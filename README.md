@@ -38,17 +38,41 @@ The exit code is 0 if a silence was written, 1 if none was finished, 2 for a wro
 input that can't be read, and 3 if the silence couldn't be written.
 
 ## What's proved
-- Every operator treats a missing label exactly like an empty one.
-- The preview's muted list has just the alerts that every matcher matches, and its other list has
-  the rest. Printing the lists is only tested.
-- Matchers are too broad for a silence exactly when they all match an alert with no labels, and no
-  finished silence has such matchers. So it never mutes an alert that has none of the labels named.
-- The text that's written for one or more matchers reads back as the same matchers, whatever
-  characters they hold. Putting that text in the silence's three lines is only tested.
-- A line that changes the matchers always calls for a preview, a refused line changes nothing, and
-  the finished silence has the current matchers. That good lines are accepted is only tested.
+The proofs are about runs that don't crash or hang, and rely on the claims of Stet's libraries.
+
+- **Matching.** Every operator treats a missing label exactly like an empty one.
+- **The preview.** Its muted list has just the alerts that every matcher matches, and its other list
+  has the rest, both in the order that they were loaded. Each alert's line gives just its labels
+  that aren't empty. The counts, the matchers' numbers and the two warnings are right. Sorting the
+  labels, and getting the lines onto the screen, are only tested.
+- **Too broad.** `done` is refused exactly when the matchers all match an alert with no labels, and
+  no finished silence has such matchers. So it never mutes an alert that has none of the labels
+  named.
+- **Reading back.** The text that's written for one or more matchers reads back as the same
+  matchers, whatever characters they hold. Entered at the prompt, it adds those matchers, even if a
+  label is named like a command. It has no line break, control character or byte order mark. That a
+  pipe and the line editor pass it on unchanged is only tested.
+- **Changing the matchers.** A line of matchers adds them at the end. `remove N` takes out just
+  matcher N, and `edit N` replaces just that one, in its place. Both accept exactly the numbers that
+  the preview lists. Nothing else removes a matcher, and a refused line changes nothing. What a line
+  means when it has other spaces or quotes than the program would write is only tested, and so is
+  which mistakes are refused.
+- **The silence.** At most one is written, and it has the matchers that were last previewed, and the
+  duration and the comment that were given. Neither a matcher nor the comment can add a line to it.
+  Besides that, only `--help` and the line editor can reach standard output. That the editor puts
+  nothing in a redirected silence is only tested.
+- **Completion.** Every candidate is a name that a firing alert has, or a value that one has for the
+  label being completed, where a missing label counts as empty. It's quoted so that it reads back as
+  that word. Finding the word and the label before the cursor is only tested, and so is offering all
+  that fit, in the best order.
+
+## What's checked as it runs
+A duration is checked to be above zero when it's entered, and a comment to be one line that isn't
+blank and has no control characters. It's proved that just those that pass are accepted.
 
 ## What's only tested
-Loading the alerts, reading text that the program didn't write, which matcher `edit` and `remove`
-change, durations, comments, completion, the terminal and the exit codes. Whole sessions are
-compared with a simple model, and a script runs 100,000 alerts through the built program.
+Besides what's named above: loading the alerts, the messages, history, the terminal and the exit
+codes. Generated sessions are compared with a simple model, in every preview and the silence.
+Generated completions are entered at the prompt, and compared with the alerts' labels. A script runs
+100,000 alerts through the built program. Read errors on standard input or the terminal have no
+test.
