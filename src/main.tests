@@ -319,6 +319,23 @@ test "a terminal that can't edit gets plain prompts, and survives a mistake" wit
   )
 }
 
+test "Ctrl-C backs out on a terminal that can't edit, too" with scenarios {
+  scenarios.run(
+    main,
+    autostart: false,
+    settings: ["TERM=dumb"],
+    files: [("alerts", example)],
+    () => {
+      app = start_on_terminal()
+      press(app, "host=db-1\n", "alerts.\nmatcher>")
+      press(app, "done\n", "duration>")
+      app.signal(:int)  // What a terminal makes of Ctrl-C when no editor is reading the keys.
+      press(app, "", "\nmatcher>")
+      press(app, "show\n", "1. host=db-1\nMutes 1 of 5 firing alerts.\nmatcher>")
+    },
+  )
+}
+
 fn paste(text: Str) -> Text { "\u{1b}[200~{text}\u{1b}[201~" }
 
 // Characters that something between the writer and the reader might drop or change.

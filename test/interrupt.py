@@ -1,0 +1,55 @@
+#!/usr/bin/env python3
+# Presses Ctrl-C on a real terminal, where it's a signal unless the line editor is open.
+import json, os, pty, signal
+
+signal.alarm(100)  # Fails the test if the program hangs.
+
+
+class Session:
+    def __init__(self, term):
+        self.pid, self.terminal = pty.fork()
+        if self.pid == 0:
+            signal.signal(signal.SIGINT, signal.SIG_DFL)
+            os.dup2(os.open("out", os.O_WRONLY | os.O_CREAT | os.O_TRUNC), 1)
+            os.execve(os.environ["PROGRAM"], ["silence", "alerts"], {"TERM": term})
+        self.unread = b""
+        self.press(b"", b"matcher>")
+
+    # Types the keys, and reads the screen up to the text.
+    def press(self, keys, text):
+        os.write(self.terminal, keys)
+        while text not in self.unread:
+            piece = self.read()
+            assert piece, f"ended with {self.exit_code()} before it showed {text}"
+            self.unread = self.unread[-len(text):] + piece
+        self.unread = self.unread.split(text, 1)[1]
+
+    def read(self):
+        try:
+            return os.read(self.terminal, 4096)
+        except OSError:  # The program has closed the terminal.
+            return b""
+
+    def exit_code(self):
+        while self.read():
+            pass
+        return os.waitstatus_to_exitcode(os.waitpid(self.pid, 0)[1])
+
+    def expect_silence(self, matchers):
+        self.press(b"done\r", b"duration>")
+        self.press(b"1h\r", b"comment>")
+        self.press(b"why\r", b"")
+        assert self.exit_code() == 0
+        assert open("out").read() == f"matchers: {matchers}\nduration: 1h0m0s\ncomment: why\n"
+
+
+# This preview is more than a terminal buffers, so it's still being printed at the Ctrl-C.
+with open("alerts", "w") as file:
+    json.dump([{"labels": {"host": f"db-{i}"}} for i in range(50_000)], file)
+
+for term in ["xterm", "dumb"]:
+    session = Session(term)
+    session.press(b"host^=db-\r", b"Would mute")
+    session.press(b"\x03", b"Mutes 50,000 of 50,000")
+    session.press(b"", b"matcher>")
+    session.expect_silence("host^=db-")
