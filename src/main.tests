@@ -303,37 +303,76 @@ test "Ctrl-C backs out of a question, and Ctrl-D leaves" with scenarios {
   })
 }
 
-test "a terminal that can't edit gets plain prompts, and survives a mistake" with scenarios {
+fn with_terminal(can_edit: Bool, scene: fn(HostProcess)) {
   scenarios.run(
     main,
     autostart: false,
-    settings: ["TERM=dumb"],
+    settings: [if can_edit { "TERM=xterm" } else { "TERM=dumb" }],
     files: [("alerts", example)],
-    () => {
-      app = start_on_terminal()
-      press(app, "host\n", "after the label name\nmatcher>")
-      press(app, "host=db-1\n", "Mutes 1 of 5 firing alerts.\nmatcher>")
-      app.type_text("quit\n")
-      expect app.wait_for_exit(1s) == 1
-    },
+    () => scene(start_on_terminal()),
   )
 }
 
+// The editor reads Ctrl-C as a key. Without one, the terminal sends a signal.
+fn press_control_c(app: HostProcess, can_edit: Bool) {
+  if can_edit { app.type_text(control_c) } else { app.signal(:int) }
+  press(app, "", "\nmatcher>")
+}
+
+test "a terminal that can't edit gets plain prompts, and survives a mistake" with scenarios {
+  with_terminal(can_edit: false, app => {
+    press(app, "host\n", "after the label name\nmatcher>")
+    press(app, "host=db-1\n", "Mutes 1 of 5 firing alerts.\nmatcher>")
+    app.type_text("quit\n")
+    expect app.wait_for_exit(1s) == 1
+  })
+}
+
 test "Ctrl-C backs out on a terminal that can't edit, too" with scenarios {
-  scenarios.run(
-    main,
-    autostart: false,
-    settings: ["TERM=dumb"],
-    files: [("alerts", example)],
-    () => {
-      app = start_on_terminal()
-      press(app, "host=db-1\n", "alerts.\nmatcher>")
-      press(app, "done\n", "duration>")
-      app.signal(:int)  // What a terminal makes of Ctrl-C when no editor is reading the keys.
-      press(app, "", "\nmatcher>")
-      press(app, "show\n", "1. host=db-1\nMutes 1 of 5 firing alerts.\nmatcher>")
-    },
-  )
+  with_terminal(can_edit: false, app => {
+    press(app, "host=db-1\n", "alerts.\nmatcher>")
+    press(app, "done\n", "duration>")
+    press_control_c(app, can_edit: false)
+    press(app, "show\n", "1. host=db-1\nMutes 1 of 5 firing alerts.\nmatcher>")
+  })
+}
+
+// The lines that lead to each prompt.
+table Question | lines: List<Text> {
+  matcher      | []
+  revision     | ["edit 1"]
+  duration     | ["done"]
+  comment      | ["done", "5m"]
+}
+
+// A matcher is added, and then a question is given up, perhaps after an answer that's refused.
+data Detour { added: Rule, question: Question, has_mistake: Bool }
+
+test "on any terminal, no mistake or Ctrl-C loses a matcher" (can_edit: Bool, detours: List<Detour>)
+    with scenarios {
+  with_terminal(can_edit, app => {
+    var typed: List<Text> = ["host=db-1"]
+    press(app, "host=db-1\r", "alerts.\nmatcher>")
+    for detour in detours {
+      typed.push(detour.added.typed())
+      for line in [detour.added.typed()] + detour.question.lines { type_line(app, line) }
+      if detour.has_mistake {
+        type_line(app, if detour.question is :comment { " " } else { "!" })
+      }
+
+      press_control_c(app, can_edit)
+    }
+
+    for line in ["done", "1h", "c"] { type_line(app, line) }
+    expect (app.wait_for_exit(1s), app.stdout()) == (0, silence_text(typed.join(", ")))
+  })
+}
+
+// Types the line, and waits for an answer of any kind.
+fn type_line(app: HostProcess, line: Str) {
+  size = app.terminal_output().size
+  app.type_text(line + "\r")
+  expect becomes_true(1s, () => app.terminal_output().size > size or app.exit_code() is not none)
 }
 
 fn paste(text: Str) -> Text { "\u{1b}[200~{text}\u{1b}[201~" }
