@@ -36,6 +36,10 @@
   allowed there, since right-to-left text needs them.
 - On a terminal, a line with a mistake can be corrected. Piped input stops at its first mistake and
   writes nothing, since skipping a matcher would mute too much.
+- On a terminal, Ctrl-C never loses the matchers, and a long preview is printed to its end. It does
+  end the program if the input is piped, or if it's pressed outside the line editor while standard
+  error is redirected.
+- A terminal that can't edit lines gets plain prompts, with no completion, history or text to edit.
 - An alerts file is refused if an alert has no `labels`, a value that isn't a string, or the same
   label twice.
 - History lasts for one run. No file is written.

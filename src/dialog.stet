@@ -1,6 +1,8 @@
 // Asks for lines and shows the answers. All of it goes to standard error.
 import io
 import screen_io
+import sockets
+import tasks
 import terminal
 import extra/prompt
 import extra/term_ui as ui
@@ -15,6 +17,7 @@ pub unique type Dialog {
   pub readonly is_interactive: Bool,
   reader: io.Reader,
   matcher_input: prompt.Input,
+  typed_ahead: Answer? = none,  // What came so soon after a Ctrl-C that it was read along with it.
 }
 
 pub fn Dialog.new() -> Dialog {
@@ -25,12 +28,50 @@ pub fn Dialog.new() -> Dialog {
   }
 }
 
+// Whether Ctrl-C only backs out. It also ends the other programs in a pipeline, so if one of those
+// shows the prompts, there would be nobody left to ask.
+fn survives_control_c() -> Bool {
+  Terminal.is_terminal(:input) and Terminal.is_terminal(:error)
+}
+
+// Runs a conversation, so that a Ctrl-C between its questions, as in a long preview, can't end it.
+pub fn uninterrupted<R, E>(converse: fn() -> R fails E) -> R {
+  if survives_control_c() { sockets.ignore_signals([:int], converse) } else { converse() }
+}
+
 pub fn Dialog.ask(edit self, bench: Workbench, firing: [Alert]) -> Answer {
   if not @is_interactive { return @read_plain_line() }
-  @ask_with_editor(bench, firing) catch terminal.NoTerminal(_) {
-    _ = Stderr.write(bench.label().bytes)
-    @read_plain_line()
+  @ask_with_editor(bench, firing) catch terminal.NoTerminal(_) { @ask_plainly(bench.label()) }
+}
+
+// Without the editor, Ctrl-C arrives as a signal.
+fn Dialog.ask_plainly(edit self, label: Str) -> Answer {
+  sockets.receive_signals(if survives_control_c() { [:int] } else { [] }, interrupts => {
+    _ = Stderr.write(label.bytes)
+    @typed_ahead.take() else @read_until_control_c(interrupts)
+  })
+}
+
+type Reading = answered(Answer) | failed(io.Error)
+
+fn Dialog.read_until_control_c(edit self, interrupts: sockets.SignalQueue) -> Answer {
+  (reading, signal) = tasks.race(
+    () => Reading.answered(@read_plain_line()) catch e { Reading.failed(e) },
+    () => interrupts.next(),
+  )
+
+  is_interrupted = signal is not none or interrupts.next(wait: 0s) is not none
+  match reading {
+    :answered(answer) if not is_interrupted => return answer
+    // A terminal discards what was typed before Ctrl-C, so this is for the next question.
+    :answered(answer) => @typed_ahead = answer
+    // A new reader forgets any part of a line that Ctrl-D had sent.
+    :failed(e) if e.reason is :canceled => @reader = io.stdin()
+    :failed(e) => fail e
   }
+
+  _ = Stderr.write("\n".bytes)
+  :canceled
 }
 
 fn Dialog.read_plain_line(edit self) -> Answer {

@@ -106,7 +106,8 @@ fn report_refusal(asker: Dialog, line_number: Int, refusal: Refusal) {
 }
 
 fn run(options: Options) {
-  silence = converse(load(options.alerts))
+  firing = load(options.alerts)
+  silence = dialog.uninterrupted(() => converse(firing))
   io.write_stdout(silence.written()) catch e {
     dialog.show([silence.written().trim_end()])  // So that the work isn't lost.
     fail Failure.write_failed("the silence above wasn't written: {e.text()}")

@@ -100,6 +100,16 @@ test "input that ends early writes nothing" with scenarios {
   })
 }
 
+test "Ctrl-C stops a script, and writes nothing" with scenarios {
+  with_tool(() => {
+    app = start_command("alerts")
+    app.type_text("host=db-1\ndone\n1h\n")
+    expect becomes_true(1s, () => app.stderr().contains("Mutes"))
+    app.signal(:int)
+    expect (app.wait_for_exit(1s), app.stdout()) == (130, "")
+  })
+}
+
 test "a silence that can't be written is shown" with scenarios {
   with_tool(() => {
     process = start_command("alerts", piped_input: "a=1\ndone\n1h\nwhy\n".bytes)

@@ -1,19 +1,22 @@
 #!/usr/bin/env python3
 # Presses Ctrl-C on a real terminal, where it's a signal unless the line editor is open.
-import json, os, pty, signal
+import json, os, pty, signal, time
 
 signal.alarm(100)  # Fails the test if the program hangs.
 
 
 class Session:
-    def __init__(self, term):
+    def __init__(self, term, errors=None):
         self.pid, self.terminal = pty.fork()
         if self.pid == 0:
             signal.signal(signal.SIGINT, signal.SIG_DFL)
             os.dup2(os.open("out", os.O_WRONLY | os.O_CREAT | os.O_TRUNC), 1)
+            if errors is not None:
+                os.dup2(errors, 2)
             os.execve(os.environ["PROGRAM"], ["silence", "alerts"], {"TERM": term})
         self.unread = b""
-        self.press(b"", b"matcher>")
+        if errors is None:
+            self.press(b"", b"matcher>")
 
     # Types the keys, and reads the screen up to the text.
     def press(self, keys, text):
@@ -38,7 +41,7 @@ class Session:
     def expect_silence(self, matchers):
         self.press(b"done\r", b"duration>")
         self.press(b"1h\r", b"comment>")
-        self.press(b"why\r", b"")
+        os.write(self.terminal, b"why\r")
         assert self.exit_code() == 0
         assert open("out").read() == f"matchers: {matchers}\nduration: 1h0m0s\ncomment: why\n"
 
@@ -53,3 +56,24 @@ for term in ["xterm", "dumb"]:
     session.press(b"\x03", b"Mutes 50,000 of 50,000")
     session.press(b"", b"matcher>")
     session.expect_silence("host^=db-")
+
+# Ctrl-C discards a half-typed line, and a line that follows it at once isn't taken as the comment.
+session = Session("dumb")
+session.press(b"host=db-1\r", b"matcher>")
+session.press(b"done\r", b"duration>")
+session.press(b"1h\r", b"comment>")
+session.press(b"\x03zone!=east\r", b"2. zone!=east")
+session.press(b"", b"matcher>")
+session.press(b"half\x04typed", b"typed")
+time.sleep(0.2)  # For the program to read what Ctrl-D sent.
+session.press(b"\x03", b"matcher>")
+session.expect_silence("host=db-1, zone!=east")
+
+# Ctrl-C would end a program that the prompts are piped to, so there it has to end this one too.
+prompts, errors = os.pipe()
+session = Session("xterm", errors)
+shown = b""
+while b"matcher>" not in shown:
+    shown += os.read(prompts, 4096)
+os.write(session.terminal, b"\x03")
+assert session.exit_code() == -signal.SIGINT
