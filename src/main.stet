@@ -10,6 +10,7 @@ import terminal
 import ./alerts { Alert }
 import ./commands
 import ./dialog { Dialog }
+import ./matchers { Matcher }
 import ./preview
 import ./silences { Silence }
 import ./workbench { Refusal, Reply, Workbench }
@@ -47,6 +48,18 @@ fn load(file: cli.File) -> List<Alert> {
 
 // Returns none when there are no more lines.
 fn take_line(edit asker: Dialog, edit bench: Workbench, firing: [Alert]) -> Reply? {
+  claim if fails { bench.matchers == old bench.matchers }
+  claim if succeeds {
+    last Dialog.ask returned answer
+      and if answer is :line(line) {
+        workbench.step(old bench, line) is some(next)
+          and bench == next.bench
+          and result == next.reply
+      } else {
+        bench.matchers == old bench.matchers and result is none | some(:ask)
+      }
+  }
+
   match asker.ask(bench, firing) {
     :line(line) => bench.enter(line)
     :not_text => fail Refusal { message: "the line isn't UTF-8" }
@@ -58,21 +71,37 @@ fn take_line(edit asker: Dialog, edit bench: Workbench, firing: [Alert]) -> Repl
   }
 }
 
+// Whether the last preview had these matchers. Before the first, there are none.
+spec fn is_previewed(matchers: [Matcher]) -> Bool {
+  (preview.lines never called and matchers.is_empty())
+    or (last preview.lines(previewed, _) returned _ and previewed == matchers)
+}
+
 fn converse(firing: [Alert]) -> Silence {
   // The silence has the matchers that were last previewed, and each preview is shown.
   claim if succeeds {
     last preview.lines(previewed, _) returned _ and previewed == result.matchers
   }
 
-  claim before preview.lines(_, alerts) { identical(alerts, firing) }
+  // Only a line changes the matchers, and the silence is the one that the last line finished.
+  claim before take_line(_, bench, _) { is_previewed(bench.matchers) }
+  claim before preview.lines(matchers, alerts) {
+    last take_line(_, bench, _) returned _
+      and matchers == bench.matchers
+      and identical(alerts, firing)
+  }
+
+  claim if succeeds {
+    last take_line returned some(:finish(silence)) and result == silence
+  }
+
   claim after preview.lines returned lines { dialog.show(lines) called }
 
   var asker = Dialog(), bench = Workbench(), line_number = 0
   count = firing.size.with_noun("firing alert", "firing alerts")
   dialog.show(["Loaded {count}. Type a matcher such as service=billing, or help."])
   loop {
-    invariant bench.matchers.is_empty()
-      or (last preview.lines(previewed, _) returned _ and previewed == bench.matchers)
+    invariant is_previewed(bench.matchers)
 
     line_number += 1
     reply = take_line(edit asker, edit bench, firing) catch e {

@@ -2,10 +2,10 @@
 // `enter` leave it to `commands.split` and `syntax.read` to say what a line means.
 part of workbench
 
-data Step { bench: Workbench, reply: Reply }
+pub data Step { bench: Workbench, reply: Reply }
 
 // Returns none if the line is refused. A claim can't call `enter` itself, since that edits.
-fn step(take bench: Workbench, line: Str) -> Step? {
+pub fn step(take bench: Workbench, line: Str) -> Step? {
   reply = bench.enter(line) catch _ { return none }
   Step { bench, reply }
 }
