@@ -73,6 +73,6 @@ blank and has no control characters. It's proved that just those that pass are a
 ## What's only tested
 Besides what's named above: loading the alerts, the messages, history, the terminal and the exit
 codes. Generated sessions are compared with a simple model, in every preview and the silence.
-Generated completions are entered at the prompt, and compared with the alerts' labels. A script runs
-100,000 alerts through the built program. Read errors on standard input or the terminal have no
-test.
+Generated completions are entered at the prompt, and compared with the alerts' labels. Scripts run
+the built program with 100,000 alerts, with input that can't be read, and on a real terminal that
+gets Ctrl-C or hangs up.

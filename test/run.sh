@@ -32,5 +32,10 @@ test ! -s out
 expect_exit 2 "$PROGRAM" missing
 expect_text err 'no such file or folder'
 
+# A read that fails isn't taken for the end of the input.
+expect_exit 2 "$PROGRAM" alerts < .
+expect_text err 'standard input'
+test ! -s out
+
 expect_exit 0 "$PROGRAM" --help
 expect_text out usage

@@ -1,5 +1,5 @@
 #!/usr/bin/env python3
-# Presses Ctrl-C on a real terminal, where it's a signal unless the line editor is open.
+# Tries a real terminal, which can hang up, and where Ctrl-C is a signal outside the line editor.
 import json, os, pty, signal, time
 
 signal.alarm(100)  # Fails the test if the program hangs.
@@ -77,3 +77,14 @@ while b"matcher>" not in shown:
     shown += os.read(prompts, 4096)
 os.write(session.terminal, b"\x03")
 assert session.exit_code() == -signal.SIGINT
+
+# A terminal that hangs up doesn't enter a half-typed comment, even if its signal is ignored. The
+# line editor takes that as the end of the input, and a plain prompt as a read that failed.
+signal.signal(signal.SIGHUP, signal.SIG_IGN)
+for term, code in [("xterm", 1), ("dumb", 2)]:
+    session = Session(term)
+    session.press(b"host=db-1\rdone\r1h\r", b"comment>")
+    session.press(b"h", b"h")
+    os.close(session.terminal)
+    assert session.exit_code() == code
+    assert open("out").read() == ""
