@@ -7,6 +7,19 @@
   the rule as it's worded, and the preview warns when every firing alert would be muted.
 - The spec names no format for the alerts or the silence. The alerts are read as the JSON list that
   Alertmanager gives, and the silence is three lines of text. It isn't sent anywhere.
+- Should more characters need quotes? `zone!=east|west`, `zone!=“east”` and `zone!=east` with a
+  zero-width space pasted after it are all taken literally, so each mutes the east zone. The preview
+  lists those alerts as muted, but the last matcher looks just like the right one. They could be
+  refused, as `*` is, and then values that really have such characters would need quotes.
+- Should a mistake on a terminal discard what was typed ahead? If several lines are pasted as plain
+  keys, those after a mistake still run. A plain prompt skips the bad line, and the editor joins it
+  to the next. If the paste goes on to `done`, a duration and a comment, the silence is written
+  before anyone has read its preview, and may mute too much.
+- Does "complete as they're typed" mean without Tab? Completion is by Tab, and only replaces what's
+  before the cursor, so in the middle of `zone!=east` it can leave `zone!=eastst`.
+- Should a comment refuse the marks that override the text's direction, such as U+202E? All
+  direction marks are allowed, so a comment can read differently from how it's stored, or be one
+  such mark and look blank.
 
 ## Rules that must always hold
 1. An alert that lacks a label is treated just like one whose label is empty, whatever the operator.
@@ -35,7 +48,7 @@
 - U+2028 and U+2029 count as line breaks in a comment. Marks that set the text's direction are
   allowed there, since right-to-left text needs them.
 - On a terminal, a line with a mistake can be corrected. Piped input stops at its first mistake and
-  writes nothing, since skipping a matcher would mute too much.
+  writes nothing, since skipping a matcher would mute too much. Lines after the comment are ignored.
 - On a terminal, Ctrl-C never loses the matchers, and a long preview is printed to its end. It does
   end the program if the input is piped, or if it's pressed outside the line editor while standard
   error is redirected.

@@ -47,7 +47,7 @@ The proofs are about runs that don't crash or hang, and rely on the claims of St
   labels, and getting the lines onto the screen, are only tested.
 - **Too broad.** `done` is refused exactly when the matchers all match an alert with no labels, and
   no finished silence has such matchers. So it never mutes an alert that has none of the labels
-  named.
+  named. It may still mute all that's firing, as `alertname!=""` does, with a warning.
 - **Reading back.** The text that's written for one or more matchers reads back as the same
   matchers, whatever characters they hold. Entered at the prompt, it adds those matchers, even if a
   label is named like a command. It has no line break, control character or byte order mark. That a
