@@ -357,8 +357,9 @@ table Question | lines: List<Text> {
 
 // A matcher is added, and then a question is given up, perhaps after an answer that's refused.
 data Detour { added: Rule, question: Question, has_mistake: Bool }
+type Detours = List<Detour> where it.size <= 8  // `screen` replays all the output at each key.
 
-test "on any terminal, no mistake or Ctrl-C loses a matcher" (can_edit: Bool, detours: List<Detour>)
+test "on any terminal, no mistake or Ctrl-C loses a matcher" (can_edit: Bool, detours: Detours)
     with scenarios {
   with_terminal(can_edit, app => {
     var typed: List<Text> = ["host=db-1"]
