@@ -432,3 +432,48 @@ test "a written matcher survives being pasted, and an edit that changes nothing"
     expect (app.wait_for_exit(1s), app.stdout()) == (0, silence_text(written))
   })
 }
+
+// Pipes the lines in while billing's alerts are firing, and then these others.
+fn piped_to_billing(lines: [Text], others: [Text] = []) -> CommandResult {
+  billing: List<Text> = [
+    `{"labels": {"service": "billing", "zone": "east", "host": "db-1"}}`,
+    `{"labels": {"service": "billing", "zone": "west", "host": "db-2"}}`,
+    `{"labels": {"service": "billing", "host": "db-3"}}`,
+  ]
+
+  scenarios.write_file("alerts", "[{(billing + others).join(", ")}]")
+  piped(lines + [""])
+}
+
+test "a matcher that only looks right is refused" with scenarios {
+  (typed, message) = each(
+    ("service=billing, zone!=east|west", "line 1: there are no patterns"),
+    ("service=billing\nzone!=“east”", `line 2: a value with "“" in it needs double quotes`),
+    ("service=billing\nzone!=east\u{200b}", `line 2: "\u200b" is invisible`),
+  )
+
+  with_tool(() => {
+    outcome = piped_to_billing([typed, "done", "1h", "why"])
+    expect (outcome.exit_code, outcome.stdout) == (1, "")
+    expect outcome.stderr.contains("silence: {message}")
+  })
+}
+
+test "in quotes, a bar, a backtick and a curly quote mean themselves" with scenarios {
+  quoted = "route=\"a|b\", note!=\"it’s\", cmd^=\"`ls`\""
+  with_tool(() => {
+    outcome = piped_to_billing(["{quoted}, zone=\"östra\"", "done", "1h", "c"])
+    expect (outcome.exit_code, outcome.stdout) == (0, silence_text("{quoted}, zone=östra"))
+  })
+}
+
+test "an invisible character is previewed and written as a code" with scenarios {
+  typed = "service=billing, zone!=\"east\u{200b}\", \"tag\u{e0041}\"!=\"❤\u{fe0f}\""
+  written = `service=billing, zone!="east\u200b", "tag\U000e0041"!="❤\ufe0f"`
+  hyphenated = `{"labels": {"service": "billing", "zone": "we\u00adst"}}`
+  with_tool(() => {
+    outcome = piped_to_billing([typed, "done", "1h", "c"], [hyphenated])
+    expect (outcome.exit_code, outcome.stdout) == (0, silence_text(written))
+    expect outcome.stderr.contains(`zone="we\u00adst"`)
+  })
+}
