@@ -39,6 +39,13 @@ test "quotes hide commas and operators" {
   expect completed(`a="x\\", zn`) == [`a="x\\", zone`]
 }
 
+test "a candidate is quoted if it has to be, with a code for what's invisible" {
+  odd = [alert([("a|b", "we\u{ad}st")]), alert([("a|b", "it’s")])]
+  expect complete(odd, "a|").candidates == [`"a|b"`]
+  expect complete(odd, `"a|b"=west`).candidates == [`"we\u00adst"`]
+  expect complete(odd, `"a|b"=it’`).candidates == [`"it’s"`]
+}
+
 test "an unfinished escape or a no-break space doesn't hide the candidates" {
   expect completed(`"run book"="see ` + each(`\`, `\u00`)) == [`"run book"="see \"a=b, c\""`]
   expect completed("host=\u{a0}w") == ["host=\u{a0}web-1"]

@@ -1,5 +1,6 @@
 // Matchers as text, such as `service=billing, summary!="disk full"`. A name or a value is a word,
 // which is written bare if it can be, and otherwise in double quotes.
+import unicode
 import ./matchers { Matcher, Operator }
 
 part proofs/syntax
@@ -41,9 +42,12 @@ pub spec fn is_written(text: Str, matchers: [Matcher]) -> Bool {
 // Whether the text is what `write_word` gives for this name or value.
 pub spec fn spells(text: Str, word: Str) -> Bool { chars_of(text) == spelled_word(chars_of(word)) }
 
-// No line break, and nothing else that a terminal would act on or a pipe would drop.
+// No line break, nothing else that a terminal would act on, and nothing invisible, such as the byte
+// order mark that a pipe would drop.
 pub spec fn is_printable(chars: [Char]) -> Bool {
-  every c in chars { not c.is_unsafe_to_print() and c != '\u{feff}' }
+  every c in chars {
+    not c.is_unsafe_to_print() and not unicode.is_default_ignorable(c)
+  }
 }
 
 pub fn write(matchers: [Matcher]) -> Text {

@@ -1,4 +1,4 @@
-import ./helpers { matcher }
+import ./helpers { every_char, is_ignorable, matcher }
 
 test "the spec's matchers are read and written" {
   text = "service=billing, zone!=east, host^=db-"
@@ -41,6 +41,39 @@ test "a mistake is refused, and not taken as part of a value" {
   expect read(each(`a="b`, `a="b\"`, `"a=b`)) fails :unclosed_quote
   expect read(each(`a="\x"`, `a="\u12"`, `a="\u12zz"`, `a="\ud800"`, `a="\`)) fails :bad_escape
   expect read(each(`a="\U0010fe8"`, `a="\U00110000"`, `a="\Uffffffff"`)) fails :bad_escape
+}
+
+fn code_of(c: Char) -> Text {
+  if Int(c) <= 0xffff { "\\u{Int(c).hex(4)}" } else { "\\U{Int(c).hex(8)}" }
+}
+
+test "each character is bare, or else is refused without quotes and written in them" {
+  signs = "=!^,\"\\'~*\{}|`‘’‚‛“”„\u{201f}".char_list()
+  for c in every_char() {
+    word = "x{c}x"
+    is_coded = is_ignorable(c) or c.is_unsafe_to_print()
+    if not (is_coded or c.is_space() or signs.has(c)) {
+      expect write_word(word) == word
+      expect read("{word}={word}") == [matcher(word, :equals, word)]
+      continue
+    }
+
+    expect read("{word}=b") fails _
+    expect read("a={word}") fails _
+    quoted = if c is '"' | '\\' { "\"x\\{c}x\"" } else { "\"{word}\"" }
+    expect read("{quoted}={quoted}") == [matcher(word, :equals, word)]
+    expect write_word(word) == if is_coded { "\"x{code_of(c)}x\"" } else { quoted }
+  }
+}
+
+test "wherever an invisible character is outside quotes, the refusal gives its code" {
+  (lead, bare, tail) = each(("", "zone != east , host^=db-", ""), (`"a"`, " = ", `"b"`))
+  for c in every_char().filter(is_ignorable) {
+    for at in 0..=bare.size {
+      line = "{lead}{bare[..at]}{c}{bare[at..]}{tail}"
+      expect read(line) fails problem and problem.message().contains(code_of(c))
+    }
+  }
 }
 
 // The characters that the syntax gives a meaning to, and some that it has to escape.
