@@ -7,10 +7,6 @@
   the rule as it's worded, and the preview warns when every firing alert would be muted.
 - The spec names no format for the alerts or the silence. The alerts are read as the JSON list that
   Alertmanager gives, and the silence is three lines of text. It isn't sent anywhere.
-- Should more characters need quotes? `zone!=east|west`, `zone!=“east”` and `zone!=east` with a
-  zero-width space pasted after it are all taken literally, so each mutes the east zone. The preview
-  lists those alerts as muted, but the last matcher looks just like the right one. They could be
-  refused, as `*` is, and then values that really have such characters would need quotes.
 - Should a mistake on a terminal discard what was typed ahead? If several lines are pasted as plain
   keys, those after a mistake still run. A plain prompt skips the bad line, and the editor joins it
   to the next. If the paste goes on to `done`, a duration and a comment, the silence is written
@@ -30,6 +26,7 @@
 4. The matcher text that's written, read back, gives the same matchers.
 5. The silence that's written has the matchers that I last previewed. A line that's refused changes
    none of them.
+6. No matcher that's shown or written has an invisible character, except as a code.
 
 ## Other rules
 - With no matchers, every alert is previewed as muted, and `done` is refused.
@@ -41,7 +38,9 @@
 - Completion is by Tab, and draws on all the firing alerts, not just those muted so far. It offers
   `""` when only some alerts have the label, except after `^=`.
 - `zone=` means `zone=""`. A command's name followed by an operator is a label, as in `done=yes`.
-- A byte order mark in a name or a value needs quotes, and is written as `\ufeff`.
+- A refusal gives the code of an invisible character that's outside quotes, wherever it is in the
+  matcher. But a byte order mark at the very start of the input is dropped, and a line of only
+  spaces and zero-width spaces or joiners is blank. History recalls a line just as it was typed.
 - An edit may replace a matcher with several, and a blank line keeps it. Repeated matchers are kept.
 - A duration is above zero and has a unit. A comment is one line, isn't blank and has no control
   characters. Neither has a default.

@@ -21,8 +21,10 @@ Tab completes label names and values by the letters typed, so `svc` finds `servi
 recall earlier lines, Ctrl-C backs out of a line or a question, and Ctrl-D leaves.
 
 A missing label counts as empty, so `zone!=east` matches an alert with no zone, and `zone=""` finds
-those alerts. A name or a value needs double quotes if it has a space or any of `=!^,"\'~*{}`.
-Inside them, the escapes are `\"`, `\\` and codes such as `\u000a` or `\U0001f525`.
+those alerts. A name or a value needs double quotes if it has a space, any of `=!^,"\'~*{}|`, a
+backtick, a curly quote (U+2018 to U+201F) or an invisible character, which is one that Unicode
+calls default ignorable. Inside them, the escapes are `\"`, `\\` and codes such as `\u000a` or
+`\U0001f525`. An invisible character is shown and written as a code, as in `zone="east\u200b"`.
 
 Lines can be piped in too:
 
@@ -50,8 +52,8 @@ The proofs are about runs that don't crash or hang, and rely on the claims of St
   named. It may still mute all that's firing, as `alertname!=""` does, with a warning.
 - **Reading back.** The text that's written for one or more matchers reads back as the same
   matchers, whatever characters they hold. Entered at the prompt, it adds those matchers, even if a
-  label is named like a command. It has no line break, control character or byte order mark. That a
-  pipe and the line editor pass it on unchanged is only tested.
+  label is named like a command. It has no line break, control character or invisible character. That
+  a pipe and the line editor pass it on unchanged is only tested.
 - **Changing the matchers.** A line of matchers adds them at the end. `remove N` takes out just
   matcher N, and `edit N` replaces just that one, in its place. Both accept exactly the numbers that
   the preview lists. Nothing else removes a matcher, and a refused line changes nothing. What a line

@@ -10,29 +10,38 @@ pub type Problem =
   | missing_operator
   | missing_comma
   | needs_quotes(Char)
+  | invisible(Char)
   | unclosed_quote
   | bad_escape
 
-pub table Problem.message(self) -> Text {
-  :missing_name            => "expected a label name, as in service=billing"
-  :missing_operator        => "expected =, != or ^= after the label name"
-  :missing_comma           => "put a comma between matchers, or quotes around a value with spaces"
-  :needs_quotes('~' | '*') => "there are no patterns: use ^= for a prefix, or quote the value"
-  :needs_quotes(c)         => "a value with {write_word("{c}")} in it needs double quotes"
-  :unclosed_quote          => "the closing quote is missing"
-  :bad_escape              => `a backslash begins \", \\ or a code such as \u000a`
+pub fn Problem.message(self) -> Text {
+  match self {
+    :missing_name => "expected a label name, as in service=billing"
+    :missing_operator => "expected =, != or ^= after the label name"
+    :missing_comma => "put a comma between matchers, or quotes around a value with spaces"
+    :needs_quotes('~' | '*' | '|') => {
+      "there are no patterns: use ^= for a prefix, or quote the value"
+    }
+    :needs_quotes(c) => "a value with {write_word("{c}")} in it needs double quotes"
+      + if is_curly_quote(c) { ", and curly ones don't count" } else { "" }
+    :invisible(c) => "{write_word("{c}")} is invisible: remove it, or use quotes if it's meant"
+    :unclosed_quote => "the closing quote is missing"
+    :bad_escape => `a backslash begins \", \\ or a code such as \u000a`
+  }
 }
 
 // Besides the syntax's own characters, this leaves out those of patterns and of other tools'
-// quoting, so that host=~db.* or host='db' is refused and not taken literally.
+// quoting, so that host=~db.*, zone=east|west or host='db' is refused and not taken literally.
 fn is_bare(c: Char) -> Bool { not (c.is_space() or needs_code(c) or is_reserved(c)) }
 
-// A byte order mark is dropped from the start of piped input, which would rename the first label.
-fn needs_code(c: Char) -> Bool { c.is_unsafe_to_print() or c == '\u{feff}' }
+fn needs_code(c: Char) -> Bool { c.is_unsafe_to_print() or unicode.is_default_ignorable(c) }
 
 fn is_reserved(c: Char) -> Bool {
-  c is '=' | '!' | '^' | ',' | '"' | '\\' | '\'' | '~' | '*' | '{' | '}'
+  c is '=' | '!' | '^' | ',' | '"' | '\\' | '\'' | '~' | '*' | '{' | '}' | '|' | '`'
+    or is_curly_quote(c)
 }
+
+fn is_curly_quote(c: Char) -> Bool { c is '\u{2018}'..='\u{201f}' }
 
 // Whether the text is what `write` gives for these matchers, of which there's at least one.
 pub spec fn is_written(text: Str, matchers: [Matcher]) -> Bool {
@@ -144,11 +153,21 @@ pub fn read(text: Str) -> List<Matcher> {
     rest = skip_spaces(after)
     next = rest.first() else return matchers
     if next != ',' {
-      fail if rest.size < after.size { Problem.missing_comma } else { Problem.needs_quotes(next) }
+      fail problem_at(
+        rest,
+        if rest.size < after.size { :missing_comma } else { :needs_quotes(next) },
+      )
     }
 
     rest = skip_spaces(rest[1..])
   }
+}
+
+// Says why reading stopped before `rest`, which begins outside quotes. An invisible character comes
+// first, since the line may look right and no other message would make sense.
+fn problem_at(rest: [Char], otherwise: Problem) -> Problem {
+  unquoted = rest[..rest.find('"') else rest.size]
+  :invisible(unquoted.first_where(unicode.is_default_ignorable) else return otherwise)
 }
 
 // Returns none unless the text is exactly one word.
@@ -177,9 +196,9 @@ fn read_matcher(input: [Char]) -> (Matcher, [Char]) {
   }
 
   (name, after_name) = read_word(input)
-  if after_name.size == input.size { fail Problem.missing_name }
+  if after_name.size == input.size { fail problem_at(input, :missing_name) }
   (operator, after_operator) =
-    read_operator(skip_spaces(after_name)) else fail Problem.missing_operator
+    read_operator(skip_spaces(after_name)) else fail problem_at(after_name, :missing_operator)
   (value, rest) = read_word(skip_spaces(after_operator))
   prove every meant: Matcher {
     if chars_of(meant.name) == chars_of(name) and chars_of(meant.value) == chars_of(value) {

@@ -31,6 +31,8 @@ test "each mistake in a matcher is explained" {
     ("a=b c", "put a comma between matchers, or quotes around a value with spaces"),
     ("a=~b", "there are no patterns: use ^= for a prefix, or quote the value"),
     ("a=b\u{1b}", `a value with "\u001b" in it needs double quotes`),
+    ("a=“b”", `a value with "“" in it needs double quotes, and curly ones don't count`),
+    ("a\u{ad}=b", `"\u00ad" is invisible: remove it, or use quotes if it's meant`),
     (`a="b`, "the closing quote is missing"),
     (`a="\x"`, `a backslash begins \", \\ or a code such as \u000a`),
   )
