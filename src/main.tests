@@ -477,3 +477,13 @@ test "an invisible character is previewed and written as a code" with scenarios 
     expect outcome.stderr.contains(`zone="we\u00adst"`)
   })
 }
+
+const dropped = "What was typed or pasted after that line was dropped."
+
+test "at a plain prompt, a paste stops at its mistake" with scenarios {
+  with_terminal(can_edit: false, app => {
+    press(app, "service=billing\nzone!east\ndone\n1h\nwhy\n", "label name\n{dropped}\nmatcher>")
+    app.type_text("zone!=east\ndone\n1h\nc\n")  // A paste with no mistake runs to its end.
+    expect (app.wait_for_exit(1s), app.stdout()) == (0, silence_text("service=billing, zone!=east"))
+  })
+}

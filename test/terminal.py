@@ -69,6 +69,16 @@ time.sleep(0.2)  # For the program to read what Ctrl-D sent.
 session.press(b"\x03", b"matcher>")
 session.expect_silence("host=db-1, zone!=east")
 
+# A mistake drops the rest of a paste, even a last line with no Enter, which the terminal holds back,
+# and even if it's more than the terminal buffers.
+for rest in [b"done\r1h\rwhy\r", b"done\r1h\rwhy", b"why", b"a=b\r" * 2000]:
+    session = Session("dumb")
+    session.press(b"service=billing\r", b"matcher>")
+    session.press(b"zone!east\r" + rest, b"after the label name\r\n")
+    session.press(b"", b"dropped.\r\nmatcher>")
+    session.press(b"zone!=east\r", b"matcher>")
+    session.expect_silence("service=billing, zone!=east")
+
 # Ctrl-C would end a program that the prompts are piped to, so there it has to end this one too.
 prompts, errors = os.pipe()
 session = Session("xterm", errors)
