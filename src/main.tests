@@ -352,7 +352,7 @@ table Question | lines: List<Text> {
   matcher      | []
   revision     | ["edit 1"]
   duration     | ["done"]
-  comment      | ["done", "5m"]
+  comment      | ["done", "1h"]
 }
 
 // A matcher is added, and then a question is given up, perhaps after an answer that's refused.
@@ -485,5 +485,41 @@ test "at a plain prompt, a paste stops at its mistake" with scenarios {
     press(app, "service=billing\nzone!east\ndone\n1h\nwhy\n", "label name\n{dropped}\nmatcher>")
     app.type_text("zone!=east\ndone\n1h\nc\n")  // A paste with no mistake runs to its end.
     expect (app.wait_for_exit(1s), app.stdout()) == (0, silence_text("service=billing, zone!=east"))
+  })
+}
+
+// What may be waiting behind a mistake. Each would be accepted at some question.
+table Waiting | keys: Str {
+  matcher     | "a=1\n"
+  removal     | "remove 1\n"
+  revision    | "edit 1\n"
+  done        | "done\n"
+  duration    | "9m\n"
+  comment     | "stale\n"
+  blank       | "\n"
+  quit        | "quit\n"
+  unfinished  | "x"
+}
+
+test "whatever waits behind a refused line, at any question, makes no difference" (
+  question: Question,
+  is_text: Bool,
+  waiting: List<Waiting>,
+) with scenarios {
+  (mistake, prompt, answers, matchers) = match question {
+    :matcher => ("!", "matcher>", "b=2\ndone\n1h\nc\n", "host=db-1, b=2")
+    :revision => ("!", "edit 1>", "b=2\ndone\n1h\nc\n", "b=2")
+    :duration => ("!", "duration>", "1h\nc\n", "host=db-1")
+    :comment => (" ", "comment>", "c\n", "host=db-1")
+  }
+
+  lead = "host=db-1\n" + question.lines.map(line => "{line}\n").join("")
+  refused: List<u8> = if is_text { copy mistake.bytes } else { [0xff] }
+  with_terminal(can_edit: false, app => {
+    app.type_bytes(concat([lead, refused, "\n", waiting.map(item => item.keys).join("")]))
+    press(app, "", "\n{prompt}")
+    expect screen(app).ends_with("{dropped}\n{prompt}") == not waiting.is_empty()
+    app.type_text(answers)
+    expect (app.wait_for_exit(1s), app.stdout()) == (0, silence_text(matchers))
   })
 }
