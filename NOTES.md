@@ -7,10 +7,6 @@
   the rule as it's worded, and the preview warns when every firing alert would be muted.
 - The spec names no format for the alerts or the silence. The alerts are read as the JSON list that
   Alertmanager gives, and the silence is three lines of text. It isn't sent anywhere.
-- Should a mistake on a terminal discard what was typed ahead? If several lines are pasted as plain
-  keys, those after a mistake still run. A plain prompt skips the bad line, and the editor joins it
-  to the next. If the paste goes on to `done`, a duration and a comment, the silence is written
-  before anyone has read its preview, and may mute too much.
 - Does "complete as they're typed" mean without Tab? Completion is by Tab, and only replaces what's
   before the cursor, so in the middle of `zone!=east` it can leave `zone!=eastst`.
 - Should a comment refuse the marks that override the text's direction, such as U+202E? All
@@ -27,6 +23,8 @@
 5. The silence that's written has the matchers that I last previewed. A line that's refused changes
    none of them.
 6. No matcher that's shown or written has an invisible character, except as a code.
+7. Lines that were already waiting behind a refused line at a plain prompt never change the matchers
+   or finish a silence.
 
 ## Other rules
 - With no matchers, every alert is previewed as muted, and `done` is refused.
@@ -52,6 +50,8 @@
   end the program if the input is piped, or if it's pressed outside the line editor while standard
   error is redirected.
 - A terminal that can't edit lines gets plain prompts, with no completion, history or text to edit.
+  What's dropped after a mistake there includes a line with no Enter yet, a Ctrl-D, and a Ctrl-C
+  that comes during the pause. The refusal is shown once the dropping is over.
 - An alerts file is refused if an alert has no `labels`, a value that isn't a string, or the same
   label twice.
 - History lasts for one run. No file is written.

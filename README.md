@@ -26,6 +26,11 @@ backtick, a curly quote (U+2018 to U+201F) or an invisible character, which is o
 calls default ignorable. Inside them, the escapes are `\"`, `\\` and codes such as `\u000a` or
 `\U0001f525`. An invisible character is shown and written as a code, as in `zone="east\u200b"`.
 
+A terminal that can't edit lines gets plain prompts. When one refuses a line, it drops whatever has
+been typed or pasted after that line, says so, and asks again. It drops only what arrives before a
+pause of 50 ms. A line that arrives after that is taken as usual, so over a slow link the rest of a
+paste can still run.
+
 Lines can be piped in too:
 
     printf '%s\n' 'host^=db-, zone!=east' done 2h 'db upgrade' | tmp/silence examples/alerts.json

@@ -4,6 +4,7 @@ import screen_io
 import sockets
 import tasks
 import terminal
+import unix
 import extra/prompt
 import extra/term_ui as ui
 import extra/tui
@@ -77,6 +78,39 @@ fn Dialog.read_until_control_c(edit self, interrupts: sockets.SignalQueue) -> An
 fn Dialog.read_plain_line(edit self) -> Answer {
   bytes = @reader.read_line() else return :ended
   :line(bytes.utf8() else return :not_text)
+}
+
+// A long paste reaches the program in pieces. A pause this long is taken as its end.
+const paste_pause = 50ms
+
+// Drops all that has been typed on the terminal and not yet taken as an answer. Returns whether
+// there was any.
+pub fn Dialog.drop_waiting(edit self) -> Bool {
+  var has_dropped = not @reader.buffered().is_empty()
+  @reader.skip(@reader.buffered().size)
+
+  // In its normal mode, a terminal holds back a line with no Enter, which would begin the next one.
+  mode = set_input_mode(:raw)
+  while drop_piece() { has_dropped = true }
+  _ = set_input_mode(mode)
+  has_dropped
+}
+
+// Returns the mode that it replaced.
+fn set_input_mode(mode: unix.InputMode) -> unix.InputMode {
+  match Terminal.set_input_mode(mode) {
+    :done(previous) => previous
+    :failed(e) => fail e
+  }
+}
+
+// Returns false if nothing came in time.
+fn drop_piece() -> Bool {
+  // The last side starts first, so even a busy machine can't end the pause before the read is
+  // tried.
+  (_, reading) = tasks.race(() => tasks.sleep(paste_pause), () => Stdin.read(4096))
+  if reading is :failed(e) { fail e }
+  reading is :ok(_)
 }
 
 fn Dialog.ask_with_editor(edit self, bench: Workbench, firing: [Alert]) -> Answer {

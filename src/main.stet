@@ -109,7 +109,7 @@ fn converse(firing: [Alert]) -> Silence {
         io.Error(reason) => fail Failure.read_failed("{reason}")
         system.FsError(reason) => fail Failure.read_failed("the terminal failed: {reason}")
         screen_io.Interrupted(_) => fail Failure.abandoned("no silence was written")
-        Refusal(refusal) => report_refusal(asker, line_number, refusal)
+        Refusal(refusal) => report_refusal(edit asker, line_number, refusal)
       }
 
       continue
@@ -126,12 +126,21 @@ fn converse(firing: [Alert]) -> Silence {
 }
 
 // A script can't correct its mistake, and to go on without one of its matchers would mute too much.
-fn report_refusal(asker: Dialog, line_number: Int, refusal: Refusal) {
+// Nor may the rest of a paste go on. The line editor keeps a mistake, so this is a plain prompt.
+fn report_refusal(edit asker: Dialog, line_number: Int, refusal: Refusal) {
   if not asker.is_interactive {
     fail Failure.abandoned("line {line_number}: {refusal.message}")
   }
 
+  // This comes before the message, so that an answer to the message is never dropped.
+  has_dropped = asker.drop_waiting() catch e {
+    fail Failure.read_failed("the terminal failed: {e}")
+  }
+
   dialog.show([refusal.message])
+  if has_dropped {
+    dialog.show(["What was typed or pasted after that line was dropped."])
+  }
 }
 
 fn run(options: Options) {

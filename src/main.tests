@@ -1,4 +1,5 @@
 // These tests run the real main on a simulated machine.
+import tasks
 import extra/tui
 import server/scenarios { HostProcess, becomes_true, CommandResult, run_command, start_command }
 import ./matchers { Matcher, Operator }
@@ -517,7 +518,8 @@ test "whatever waits behind a refused line, at any question, makes no difference
   refused: List<u8> = if is_text { copy mistake.bytes } else { [0xff] }
   with_terminal(can_edit: false, app => {
     app.type_bytes(concat([lead, refused, "\n", waiting.map(item => item.keys).join("")]))
-    press(app, "", "\n{prompt}")
+    _ = tasks.sleep(1s)  // The same prompt is on the screen before the mistake is read.
+    expect screen(app).ends_with("\n{prompt}")
     expect screen(app).ends_with("{dropped}\n{prompt}") == not waiting.is_empty()
     app.type_text(answers)
     expect (app.wait_for_exit(1s), app.stdout()) == (0, silence_text(matchers))
