@@ -525,3 +525,25 @@ test "whatever waits behind a refused line, at any question, makes no difference
     expect (app.wait_for_exit(1s), app.stdout()) == (0, silence_text(matchers))
   })
 }
+
+test "a comment that hides what it says is refused" with scenarios {
+  (comment, message) = each(
+    ("\u{200f} \u{200b}", "say why, in one line of plain text"),
+    ("ticket \u{202e}4321", `remove \u202d and \u202e from the comment: they reorder its text`),
+  )
+
+  with_tool(() => {
+    outcome = piped_to_billing(["host=db-1", "done", "1h", comment])
+    expect (outcome.exit_code, outcome.stdout) == (1, "")
+    expect outcome.stderr.ends_with("silence: line 4: {message}\n")
+  })
+}
+
+test "a direction mark beside visible text is written unchanged" with scenarios {
+  comment = "שדרוג\u{200f} db-1"
+  with_tool(() => {
+    outcome = piped_to_billing(["host=db-1", "done", "1h", comment])
+    expect (outcome.exit_code, outcome.stdout)
+      == (0, "matchers: host=db-1\nduration: 1h0m0s\ncomment: {comment}\n")
+  })
+}
