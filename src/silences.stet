@@ -1,5 +1,6 @@
 // A finished silence, and the rules that it has to meet.
 import time
+import unicode
 import ./alerts { Alert }
 import ./matchers { Matcher, all_match, is_match, mutes }
 import ./syntax
@@ -60,6 +61,16 @@ pub proof fn adds_no_line(silence: Silence) {
   claim is_one_line(silence.comment)
 
   syntax.code_points(syntax.write(silence.matchers))
+}
+
+// Whoever finds the silence can see something in its comment, and nothing there overrides the
+// direction of its letters.
+pub proof fn comment_can_be_read(silence: Silence) {
+  claim any c in silence.comment.chars.remaining() {
+    not c.is_space() and not unicode.is_default_ignorable(c)
+  }
+
+  claim every c in silence.comment.chars.remaining() { Int(c) != 0x202d and Int(c) != 0x202e }
 }
 
 pub fn Silence.written(self) -> Text {
