@@ -9,9 +9,6 @@
   Alertmanager gives, and the silence is three lines of text. It isn't sent anywhere.
 - Does "complete as they're typed" mean without Tab? Completion is by Tab, and only replaces what's
   before the cursor, so in the middle of `zone!=east` it can leave `zone!=eastst`.
-- Should a comment refuse the marks that override the text's direction, such as U+202E? All
-  direction marks are allowed, so a comment can read differently from how it's stored, or be one
-  such mark and look blank.
 
 ## Rules that must always hold
 1. An alert that lacks a label is treated just like one whose label is empty, whatever the operator.
@@ -42,8 +39,9 @@
 - An edit may replace a matcher with several, and a blank line keeps it. Repeated matchers are kept.
 - A duration is above zero and has a unit. A comment is one line, isn't blank and has no control
   characters. Neither has a default.
-- U+2028 and U+2029 count as line breaks in a comment. Marks that set the text's direction are
-  allowed there, since right-to-left text needs them.
+- U+2028 and U+2029 count as line breaks in a comment, and one of only spaces and invisible
+  characters is blank. The overrides U+202D and U+202E are refused. Other direction marks and
+  invisible characters are allowed beside visible text, and are written unchanged.
 - On a terminal, a line with a mistake can be corrected. Piped input stops at its first mistake and
   writes nothing, since skipping a matcher would mute too much. Lines after the comment are ignored.
 - On a terminal, Ctrl-C never loses the matchers, and a long preview is printed to its end. It does

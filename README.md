@@ -74,8 +74,9 @@ The proofs are about runs that don't crash or hang, and rely on the claims of St
   that fit, in the best order.
 
 ## What's checked as it runs
-A duration is checked to be above zero when it's entered, and a comment to be one line that isn't
-blank and has no control characters. It's proved that just those that pass are accepted.
+A duration is checked to be above zero when it's entered, and a comment to be one line that has
+something besides spaces and invisible characters, and no control character, U+202D or U+202E. It's
+proved that just those that pass are accepted.
 
 ## What's only tested
 Besides what's named above: loading the alerts, the messages, history, the terminal and the exit

@@ -8,7 +8,18 @@ import ./syntax
 pub type Length = Duration where it > 0s
 
 // A line break in a comment could pass for another line of the silence.
-pub type Comment = Text where not it.is_blank() and not it.has_controls() and not has_separators(it)
+pub type Comment = Text
+  where is_visible(it)
+    and not it.has_controls()
+    and not has_separators(it)
+    and not has_overrides(it)
+
+fn is_visible(text: Str) -> Bool {
+  text.char_list().any(c => not c.is_space() and not unicode.is_default_ignorable(c))
+}
+
+// These two make even digits and Latin letters read in another order than they're stored in.
+pub fn has_overrides(text: Str) -> Bool { text.char_list().any(c => c is '\u{202d}' | '\u{202e}') }
 
 // Unicode's line and paragraph separators break a line, though they aren't control characters.
 fn has_separators(text: Str) -> Bool { text.char_list().any(c => c is '\u{2028}' | '\u{2029}') }

@@ -226,5 +226,10 @@ fn read_length(line: Str) -> Length {
 }
 
 fn read_comment(line: Str) -> Comment {
-  Comment.of(line.trim()) else fail Refusal { message: "say why, in one line of plain text" }
+  if Comment.of(line.trim()) is some(comment) { return comment }
+  if silences.has_overrides(line) {
+    fail Refusal { message: `remove \u202d and \u202e from the comment: they reorder its text` }
+  }
+
+  fail Refusal { message: "say why, in one line of plain text" }
 }
