@@ -75,6 +75,16 @@ test "alerts that can't be loaded are reported" with scenarios {
   })
 }
 
+test "an alert whose labels are null is reported, with no advice for a programmer" with scenarios {
+  with_tool(() => {
+    scenarios.write_file("alerts", `[{"labels":null}]`)
+    expect run_command("alerts") == CommandResult {
+      exit_code: 2,
+      stderr: "silence: that isn't a list of alerts: \"[0].labels\": is null\n",
+    }
+  })
+}
+
 test "a wrong command line exits with 2" with scenarios {
   with_tool(() => {
     outcome = run_command(each("", "alerts alerts", "alerts --force"))
