@@ -51,6 +51,7 @@
   What's dropped after a mistake there includes a line with no Enter yet, a Ctrl-D, and a Ctrl-C
   that comes during the pause. The refusal is shown once the dropping is over.
 - An alerts file is refused if an alert has no `labels`, a value that isn't a string, or the same
-  label twice.
+  label twice. A null counts as wrong, and not as empty. The message says where and why, and counts
+  the alerts from 0, as in `"[0].labels": is null`.
 - History lasts for one run. No file is written.
 - If standard output fails, the silence is shown on standard error.
