@@ -17,8 +17,9 @@ The alerts are a JSON list, as Alertmanager's `/api/v2/alerts` gives: `[{"labels
 | `done` | give a duration, such as `1h30m`, and a comment, and write the silence |
 | `show`, `help`, `quit` | preview again, list these, or leave without a silence |
 
-Tab completes label names and values by the letters typed, so `svc` finds `service`. Up and Ctrl-R
-recall earlier lines, Ctrl-C backs out of a line or a question, and Ctrl-D leaves.
+Tab completes label names and values by the letters typed, so `svc` finds `service`. As in a shell,
+it replaces only what's before the cursor. Up and Ctrl-R recall earlier lines, Ctrl-C backs out of a
+line or a question, and Ctrl-D leaves.
 
 A missing label counts as empty, so `zone!=east` matches an alert with no zone, and `zone=""` finds
 those alerts. A name or a value needs double quotes if it has a space, any of `=!^,"\'~*{}|`, a
@@ -81,6 +82,7 @@ proved that just those that pass are accepted.
 ## What's only tested
 Besides what's named above: loading the alerts, the messages, history, the terminal and the exit
 codes. Generated sessions are compared with a simple model, in every preview and the silence.
-Generated completions are entered at the prompt, and compared with the alerts' labels. Scripts run
-the built program with 100,000 alerts, with input that can't be read, and on a real terminal that
-gets Ctrl-C or hangs up.
+Generated completions are entered at the prompt, and compared with the alerts' labels. Every
+character is tried for whether it needs quotes, and generated pastes for what's dropped after a
+mistake. Scripts run the built program with 100,000 alerts, with input that can't be read, and on a
+real terminal that gets Ctrl-C or a paste with a mistake, or hangs up.
