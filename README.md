@@ -58,8 +58,8 @@ The proofs are about runs that don't crash or hang, and rely on the claims of St
   named. It may still mute all that's firing, as `alertname!=""` does, with a warning.
 - **Reading back.** The text that's written for one or more matchers reads back as the same
   matchers, whatever characters they hold. Entered at the prompt, it adds those matchers, even if a
-  label is named like a command. It has no line break, control character or invisible character. That
-  a pipe and the line editor pass it on unchanged is only tested.
+  label is named like a command. It has no line break, control character or invisible character.
+  That a pipe and the line editor pass it on unchanged is only tested.
 - **Changing the matchers.** A line of matchers adds them at the end. `remove N` takes out just
   matcher N, and `edit N` replaces just that one, in its place. Both accept exactly the numbers that
   the preview lists. Nothing else removes a matcher, and a refused line changes nothing. What a line
