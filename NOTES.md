@@ -1,8 +1,9 @@
 # Notes
 
 ## Open questions
-- Does rule 6 cover a line while it's being typed or recalled? The editor and its history keep the
-  line just as it was typed, so an invisible character in quotes has no code until the preview.
+- With `--json`, what if a duration was fine when it was given, but by the time of the comment the
+  silence has ended, or would end after 9999? For now the comment is refused, with that reason, so
+  that no such silence is written. Ctrl-C and `done` lead back to the duration.
 
 ## Rules that must always hold
 1. An alert that lacks a label is treated just like one whose label is empty, whatever the operator.
@@ -14,9 +15,13 @@
 5. The silence that's written has the matchers that I last previewed. A line that's refused changes
    none of them.
 6. No matcher that's shown or written has an invisible character, except as a code, and it still
-   reads back as the same matcher.
+   reads back as the same matcher. A line that's being typed or recalled stays as it was typed.
 7. Lines that were already waiting behind a refused line at a plain prompt never change the matchers
    or finish a silence.
+8. Under Alertmanager's matching, where a missing label is empty, the JSON mutes exactly the alerts
+   that the last previewed matchers would, including any that fire later.
+9. JSON that the program wrote is one valid line, and `--from` loads it as the same matchers.
+10. Loading never skips a matcher, or lets a silence be written that would be refused if typed.
 
 ## Other rules
 - With no matchers, every alert is previewed as muted, and `done` is refused.
@@ -38,7 +43,8 @@
   characters. Neither has a default.
 - U+2028 and U+2029 count as line breaks in a comment, and one of only spaces and invisible
   characters is blank. The overrides U+202D and U+202E are refused. Other direction marks and
-  invisible characters are allowed beside visible text, and are written unchanged.
+  invisible characters are allowed beside visible text, and are written unchanged, or in JSON as
+  codes.
 - On a terminal, a line with a mistake can be corrected. Piped input stops at its first mistake and
   writes nothing, since skipping a matcher would mute too much. Lines after the comment are ignored.
 - On a terminal, Ctrl-C never loses the matchers, and a long preview is printed to its end. It does
@@ -50,5 +56,21 @@
 - An alerts file is refused if an alert has no `labels`, a value that isn't a string, or the same
   label twice. A null counts as wrong, and not as empty. The message says where and why, and counts
   the alerts from 0, as in `"[0].labels": is null`.
+- JSON has no spaces outside its strings. In a string, `"` and `\` get a backslash, and a character
+  that the preview writes as a code becomes a lowercase `\u` code, or a surrogate pair. All others
+  stay as they are.
+- With `--json`, `done` names the first matcher whose name is empty, even if the matchers are also
+  too broad. Whether a duration is whole seconds is judged to the nanosecond, so `1000ms` is and
+  `1s1ns` isn't.
+- `--author` is trimmed and checked as a comment is, so it has to be UTF-8.
+- `--start` has a capital `T`, and then `Z` or an offset with a colon. A fraction is refused, even
+  `.000`, and so is a leap second.
+- An option that's given twice is refused, so that a second `--from` can't drop the first's matchers.
+- A loaded regular expression has a backslash before each special character and no other, so
+  `db\-.*` is refused. One without `(?s)` becomes a prefix like any other, so unlike the old silence
+  it also matches a value with a line break after the prefix.
+- A `--from` file is refused if a field of a matcher is null, is given twice or has half of a
+  surrogate pair. A list of silences is refused, even a list of one.
+- Loaded matchers aren't in the history, and don't count as a line in a refusal's line number.
 - History lasts for one run. No file is written, and the silence isn't sent anywhere.
 - If standard output fails, the silence is shown on standard error.
