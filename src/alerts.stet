@@ -17,7 +17,7 @@ pub fn read(contents: [u8]) -> List<Alert> {
 
 // The JSON library puts its advice to programmers in parentheses. No label's name is in its
 // messages, so those are the only ones.
-fn without_advice(message: Str) -> Text {
+pub fn without_advice(message: Str) -> Text {
   (before, some(advice)) = message.cut_text(" (") else return message
   before + (advice.cut_last(')').1 else "")
 }
