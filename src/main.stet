@@ -1,4 +1,4 @@
-// silence ALERTS
+// silence [--from FILE] ALERTS
 //
 // Loads the firing alerts, passes each typed line to the workbench, and writes the finished silence
 // to standard output.
@@ -7,6 +7,7 @@ import io
 import screen_io
 import system
 import terminal
+import ./alertmanager
 import ./alerts { Alert }
 import ./commands
 import ./dialog { Dialog }
@@ -34,16 +35,26 @@ claim before io.write_stdout(bytes) {
 // Builds a silence at a prompt, with a preview of which firing alerts it would mute.
 data Options {
   alerts: cli.File,  // the firing alerts, in JSON: [{"labels": {"host": "db-1"}}]
+  from: cli.File?,   // start with the matchers of this silence, in Alertmanager's JSON
 }
 
-Options is cli.Cli { alerts as "ALERTS" }
+Options is cli.Cli { alerts as "ALERTS", from as "--from FILE" }
 
 // The ways that a run can end without a silence. Each one holds the message for the user.
 type Failure = abandoned(Text) | read_failed(Text) | write_failed(Text)
 
-fn load(file: cli.File) -> List<Alert> {
-  contents = io.reader(file.path()).read_all() catch e { fail Failure.read_failed("{e}") }
+fn read_file(file: cli.File) -> List<u8> {
+  io.reader(file.path()).read_all() catch e { fail Failure.read_failed("{e}") }
+}
+
+fn load_alerts(file: cli.File) -> List<Alert> {
+  contents = read_file(file)
   alerts.read(contents) catch e { fail Failure.read_failed("that isn't a list of alerts: {e}") }
+}
+
+fn load_matchers(file: cli.File) -> List<Matcher> {
+  contents = read_file(file)
+  alertmanager.read(contents) catch e { fail Failure.read_failed(e.message) }
 }
 
 // Returns none when there are no more lines.
@@ -77,18 +88,25 @@ spec fn is_previewed(matchers: [Matcher]) -> Bool {
     or (last preview.lines(previewed, _) returned _ and previewed == matchers)
 }
 
-fn converse(firing: [Alert]) -> Silence {
+fn converse(firing: [Alert], loaded: [Matcher]) -> Silence {
   // The silence has the matchers that were last previewed, and each preview is shown.
   claim if succeeds {
     last preview.lines(previewed, _) returned _ and previewed == result.matchers
   }
 
-  // Only a line changes the matchers, and the silence is the one that the last line finished.
-  claim before take_line(_, bench, _) { is_previewed(bench.matchers) }
+  // The matchers start as those that were loaded. Only a line changes them, and the silence is the
+  // one that the last line finished.
+  claim before take_line(_, bench, _) {
+    is_previewed(bench.matchers) and if take_line never called { bench.matchers == loaded }
+  }
+
   claim before preview.lines(matchers, alerts) {
-    last take_line(_, bench, _) returned _
-      and matchers == bench.matchers
-      and identical(alerts, firing)
+    identical(alerts, firing)
+      and if take_line never called {
+        matchers == loaded
+      } else {
+        last take_line(_, bench, _) returned _ and matchers == bench.matchers
+      }
   }
 
   claim if succeeds {
@@ -97,9 +115,10 @@ fn converse(firing: [Alert]) -> Silence {
 
   claim after preview.lines returned lines { dialog.show(lines) called }
 
-  var asker = Dialog(), bench = Workbench(), line_number = 0
+  var asker = Dialog(), bench = Workbench(loaded), line_number = 0
   count = firing.size.with_noun("firing alert", "firing alerts")
   dialog.show(["Loaded {count}. Type a matcher such as service=billing, or help."])
+  if not loaded.is_empty() { dialog.show(preview.lines(bench.matchers, firing)) }
   loop {
     invariant is_previewed(bench.matchers)
 
@@ -144,8 +163,9 @@ fn report_refusal(edit asker: Dialog, line_number: Int, refusal: Refusal) {
 }
 
 fn run(options: Options) {
-  firing = load(options.alerts)
-  silence = dialog.uninterrupted(() => converse(firing))
+  firing = load_alerts(options.alerts)
+  loaded: List<Matcher> = if options.from is some(file) { load_matchers(file) } else { [] }
+  silence = dialog.uninterrupted(() => converse(firing, loaded))
   io.write_stdout(silence.written()) catch e {
     dialog.show([silence.written().trim_end()])  // So that the work isn't lost.
     fail Failure.write_failed("the silence above wasn't written: {e.text()}")
@@ -157,7 +177,7 @@ fn report_error(exit_code: u8, message: Str) -> u8 {
 }
 
 fn main() -> u8 {
-  options = cli.read<Options>("silence") catch e { return cli.report(e) }
+  options = cli.read<Options>("silence", reject_repeats: true) catch e { return cli.report(e) }
   run(options) catch failure {
     return match failure {
       :abandoned(message) => report_error(1, message)

@@ -557,3 +557,103 @@ test "a direction mark beside visible text is written unchanged" with scenarios 
       == (0, "matchers: host=db-1\nduration: 1h0m0s\ncomment: {comment}\n")
   })
 }
+
+// Runs the command while three instances' alerts are firing, with this silence in old.json.
+fn exchange(options: Str, lines: [Text], old_silence: Str = "") -> CommandResult {
+  instances: List<Text> = [
+    `{"labels": {"service": "billing", "zone": "east", "instance": "db-1.prod:9100"}}`,
+    `{"labels": {"service": "billing", "zone": "west", "instance": "db-1.prod:9187"}}`,
+    `{"labels": {"service": "billing", "instance": "db-10.prod:9100"}}`,
+  ]
+
+  scenarios.write_file("alerts", "[{instances.join(", ")}]")
+  scenarios.write_file("old.json", old_silence)
+  run_command("{options} alerts", input: (lines + [""]).join("\n"))
+}
+
+// The same matchers, as they're typed and in a line of JSON.
+const awkward_matchers: Text = `path^="\\.+*?()|[]{}^$-/é", "a b"="db.*", `
+  + `note!="\"x\"\u000a\u200b\U000e0041🔥", zone^="", team=""`
+
+const awkward_json: Text = `{"matchers":[`
+  + `{"name":"path","value":"(?s)\\\\\\.\\+\\*\\?\\(\\)\\|\\[\\]\\{\\}\\^\\$-/é.*",`
+  + `"isRegex":true,"isEqual":true},`
+  + `{"name":"a b","value":"db.*","isRegex":false,"isEqual":true},`
+  + `{"name":"note","value":"\"x\"\u000a\u200b\udb40\udc41🔥","isRegex":false,"isEqual":false},`
+  + `{"name":"zone","value":"(?s).*","isRegex":true,"isEqual":true},`
+  + `{"name":"team","value":"","isRegex":false,"isEqual":true}],`
+  + `"startsAt":"2096-02-28T12:00:00Z","endsAt":"2096-03-01T12:00:00Z",`
+  + `"createdBy":"night \"shift\"","comment":"a\u200f b\\c"}`
+  + "\n"
+
+const last_week = """
+  \{
+   "id": "7d8eb77e",
+   "status": \{"state": "expired"},
+   "comment": "last week",
+   "createdBy": "dba",
+   "startsAt": "2026-12-31T21:00:00.000Z",
+   "endsAt": "2026-12-31T23:00:00.000Z",
+   "matchers": [
+    \{"isRegex": false, "name": "service", "value": "billing"},
+    \{"isEqual": true, "isRegex": true, "name": "instance", "value": "db-1\\\\..*"},
+    \{"isEqual": false, "isRegex": false, "name": "zone", "value": "west"}
+   ]
+  }
+  """
+
+test "a loaded silence gets its own duration and comment" with scenarios {
+  with_tool(() => {
+    outcome = exchange("--from old.json", ["done", "1h", "again"], awkward_json)
+    expect (outcome.exit_code, outcome.stdout)
+      == (0, "matchers: {awkward_matchers}\nduration: 1h0m0s\ncomment: again\n")
+    expect outcome.stderr.contains("Mutes 0 of 3")
+  })
+}
+
+test "loaded matchers are previewed, and then behave as if typed" with scenarios {
+  lines = each<List<Text>>([], ["edit 3", "zone!=east", "remove 1", "a=", "done", "1h", "c"])
+  with_tool(() => {
+    expect exchange("--from old.json", lines, last_week)
+      == exchange("", ["service=billing, instance^=db-1., zone!=west"] + lines)
+  })
+}
+
+test "on a terminal, the preview of loaded matchers comes before the first question"
+    with scenarios {
+  with_tool(() => {
+    scenarios.write_file("old.json", last_week)
+    app = start_command("--from old.json alerts", has_piped_output: true, has_terminal: true)
+    press(app, "", "3. zone!=west\nMutes 0 of 5 firing alerts.\nmatcher>")
+    press(app, "edit 2\r", "edit 2> instance^=db-1.")
+  })
+}
+
+const broad_silence: Text = `{"matchers": [{"name": "zone", "value": ".*", "isRegex": true}, `
+  + `{"name": "zone", "value": "east", "isRegex": false, "isEqual": false}]}`
+
+test "done refuses loaded matchers that are too broad" with scenarios {
+  with_tool(() => {
+    outcome = exchange("--from old.json", ["done", "1h", "why"], broad_silence)
+    expect (outcome.exit_code, outcome.stdout) == (1, "")
+    expect outcome.stderr.ends_with("silence: line 1: {silences.too_broad_message}\n")
+  })
+}
+
+test "a silence that can't be loaded exits with 2 before any question" with scenarios {
+  repeated_dots = `{"matchers": [{"name": "service", "value": "billing", "isRegex": false}, `
+    + `{"name": "instance", "value": "db\\.*", "isRegex": true}]}`
+  (options, old_silence, message) = each<(Text, Text, Text)>(
+    ("--from old.json", repeated_dots, "matcher 2 of that silence is a regular expression"),
+    ("--from old.json", `{"matchers": []}`, "that silence has no matchers"),
+    ("--from alerts", "", "that isn't a silence: must be an object"),
+    ("--from x", "", `"x": no such file or folder`),
+    ("--from old.json --from old.json", last_week, "--from was given twice"),
+  )
+
+  with_tool(() => {
+    outcome = exchange(options, ["done", "1h", "why"], old_silence)
+    expect (outcome.exit_code, outcome.stdout) == (2, "")
+    expect outcome.stderr.starts_with("silence: {message}")
+  })
+}

@@ -25,10 +25,10 @@ pub type Reply = ask | preview | help | quit | finish(Silence)
 // Why a line wasn't accepted.
 pub data Refusal { message: Text }
 
-pub fn Workbench.new() -> Workbench {
-  claim result.matchers.is_empty() and result.stage is :adding
+pub fn Workbench.new(take loaded: List<Matcher> = []) -> Workbench {
+  claim result.matchers == old loaded and result.stage is :adding
 
-  Workbench { matchers: [], stage: :adding }
+  Workbench { matchers: loaded, stage: :adding }
 }
 
 pub fn Workbench.label(self) -> Text {
