@@ -1,4 +1,5 @@
 // Values that several modules' tests share.
+import time
 import ./alerts { Alert }
 import ./matchers { Matcher, Operator }
 
@@ -20,3 +21,5 @@ pub fn is_ignorable(c: Char) -> Bool {
 pub fn matcher(name: Str, operator: Operator, value: Str) -> Matcher {
   Matcher { name, operator, value }
 }
+
+pub fn moment(text: Str) -> Moment { time.parse(text) else panic("a test's time is valid") }
