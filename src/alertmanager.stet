@@ -1,7 +1,10 @@
-// Matchers in the JSON form of Alertmanager's silences, where a prefix is a regular expression.
+// Silences in Alertmanager's JSON, where a prefix is a regular expression.
 import json { Json }
+import time
 import ./alerts { Unreadable }
 import ./matchers { Matcher }
+import ./schedule { Period }
+import ./syntax
 
 // A matcher as Alertmanager has it.
 data Entry { name: Text, value: Text, is_regex: Bool, is_equal: Bool = true }
@@ -16,6 +19,58 @@ const dot_flag = "(?s)"
 
 fn is_special(byte: u8) -> Bool {
   byte is '\\' | '.' | '+' | '*' | '?' | '(' | ')' | '|' | '[' | ']' | '{' | '}' | '^' | '$'
+}
+
+// Returns one line for /api/v2/silences, without its line break.
+pub fn write(matchers: [Matcher], period: Period, author: Str, comment: Str) -> Text {
+  entries = matchers.map(Entry.of)
+  "\{\"matchers\":[{entries.map(write_entry).join(",")}],"
+    + "\"startsAt\":\"{time.Timestamp.of(period.starts)}\","
+    + "\"endsAt\":\"{time.Timestamp.of(period.ends)}\","
+    + "\"createdBy\":{quote(author)},\"comment\":{quote(comment)}}"
+}
+
+fn Entry.of(matcher: Matcher) -> Entry {
+  is_regex = matcher.operator is :starts_with
+  Entry {
+    name: matcher.name,
+    value: if is_regex { write_prefix(matcher.value) } else { matcher.value },
+    is_regex,
+    is_equal: matcher.operator is not :differs,
+  }
+}
+
+fn write_prefix(prefix: Str) -> Text {
+  var literal = List<u8>()
+  for byte in prefix.bytes {
+    if is_special(byte) { literal.push('\\') }
+    literal.push(byte)
+  }
+
+  dot_flag + text_of(literal) + ".*"
+}
+
+fn write_entry(entry: Entry) -> Text {
+  "\{\"name\":{quote(entry.name)},\"value\":{quote(entry.value)},"
+    + "\"isRegex\":{entry.is_regex},\"isEqual\":{entry.is_equal}}"
+}
+
+// The JSON library would leave invisible characters as they are.
+fn quote(text: Str) -> Text {
+  var quoted = "\""
+  for c in text.chars {
+    if c is '"' | '\\' { quoted.push('\\') }
+    if syntax.needs_code(c) { quoted.add(write_code(Int(c))) } else { quoted.push_char(c) }
+  }
+
+  quoted + "\""
+}
+
+fn write_code(code: Int) -> Text {
+  if code <= 0xffff { return "\\u{code.hex(4)}" }
+  high = 0xd800 + (code - 0x10000) / 0x400
+  low = 0xdc00 + (code - 0x10000) % 0x400
+  "\\u{high.hex(4)}\\u{low.hex(4)}"
 }
 
 // Reads the matchers of one silence, and ignores the rest of it. To skip a matcher would mute too

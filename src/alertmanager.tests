@@ -1,4 +1,4 @@
-import ./helpers { matcher }
+import ./helpers { every_char, is_ignorable, matcher, moment }
 
 const billing = `{"name": "service", "value": "billing", "isRegex": false}`
 
@@ -82,4 +82,83 @@ test "all other fields are ignored, whatever they hold" {
   entry = `{"name": "a", "value": "b", "isRegex": false, "id": [null]}`
   expect read(`{"endsAt": 1, "comment": "\ud83d", "matchers": [` + entry + "]}")
     == [matcher("a", :equals, "b")]
+}
+
+fn written(matchers: [Matcher], author: Str = "oncall", comment: Str = "db upgrade") -> Text {
+  write(matchers, Period.of(none, 2h, moment("2099-01-07T21:00:00Z")), author, comment)
+}
+
+test "a silence is written in a fixed order, with no spaces" {
+  expect written([matcher("host", :starts_with, "db-")])
+    == `{"matchers":[{"name":"host","value":"(?s)db-.*","isRegex":true,"isEqual":true}],`
+      + `"startsAt":"2099-01-07T21:00:00Z","endsAt":"2099-01-07T23:00:00Z",`
+      + `"createdBy":"oncall","comment":"db upgrade"}`
+}
+
+test "only a prefix is written as a regular expression" {
+  (operator, rest) = each(
+    (matchers.Operator.equals, `"value":"db-1.","isRegex":false,"isEqual":true}`),
+    (matchers.Operator.differs, `"value":"db-1.","isRegex":false,"isEqual":false}`),
+    (matchers.Operator.starts_with, `"value":"(?s)db-1\\..*","isRegex":true,"isEqual":true}`),
+  )
+
+  expect written([matcher("a.", operator, "db-1.")]).contains(`{"name":"a.",` + rest)
+}
+
+test "each character of a prefix gets a backslash only if it's special" {
+  specials = `\.+*?()|[]{}^$`.char_list()
+  for c in every_char() {
+    expect write_prefix("{c}") == if specials.has(c) { "(?s)\\{c}.*" } else { "(?s){c}.*" }
+  }
+}
+
+test "each character is written as itself, after a backslash or as a code" {
+  for c in every_char() {
+    quoted = quote("{c}")
+    expect json.unquote(quoted) == "{c}"
+    if is_ignorable(c) or c.is_unsafe_to_print() {
+      expect quoted.size == if Int(c) <= 0xffff { 8 } else { 14 }
+      expect quoted.starts_with(`"\u`) and quoted == quoted.lower_ascii()
+    } else {
+      expect quoted == if c is '"' | '\\' { "\"\\{c}\"" } else { "\"{c}\"" }
+    }
+  }
+}
+
+test "any matchers load back from one line" (first: Matcher, others: List<Matcher>, text: Text) {
+  line = written([first] + others, text, text)
+  expect read(line) == [first] + others
+  expect not line.char_list().any(c => c.is_unsafe_to_print() or is_ignorable(c))
+  doc = json.parse(line)
+  expect (doc.at("createdBy").text(), doc.at("comment").text()) == (text, text)
+}
+
+// What has a meaning in a pattern or in JSON.
+table Piece | text: Str {
+  letter    | "u"
+  dot       | "."
+  star      | "*"
+  flag      | "(?s)"
+  bar       | "|"
+  backslash | "\\"
+  quote     | "\""
+  newline   | "\n"
+  tag       | "\u{e0041}"
+}
+
+fn joined(pieces: [Piece]) -> Text { pieces.map(piece => piece.text).join("") }
+
+test "awkward words load back" (
+  name: List<Piece>,
+  operator: matchers.Operator,
+  value: List<Piece>,
+) {
+  awkward = matcher(joined(name), operator, joined(value))
+  expect read(written([awkward, awkward])) == [awkward, awkward]
+}
+
+test "a pattern is refused, or is the one that would be written" (pieces: List<Piece>) {
+  pattern = joined(pieces) + ".*"
+  loaded = read(with_pattern(pattern)) catch _ { return }
+  expect write_prefix(loaded[1].value) == "(?s)" + pattern.trim_prefix("(?s)")
 }

@@ -34,7 +34,7 @@ pub fn Problem.message(self) -> Text {
 // quoting, so that host=~db.*, zone=east|west or host='db' is refused and not taken literally.
 fn is_bare(c: Char) -> Bool { not (c.is_space() or needs_code(c) or is_reserved(c)) }
 
-fn needs_code(c: Char) -> Bool { c.is_unsafe_to_print() or unicode.is_default_ignorable(c) }
+pub fn needs_code(c: Char) -> Bool { c.is_unsafe_to_print() or unicode.is_default_ignorable(c) }
 
 fn is_reserved(c: Char) -> Bool {
   c is '=' | '!' | '^' | ',' | '"' | '\\' | '\'' | '~' | '*' | '{' | '}' | '|' | '`'
