@@ -79,7 +79,7 @@ fn alerts_of(labels: [List<Label>]) -> List<Alert> {
 // Enters the line at the prompt, and returns its last matcher, or none if it adds no matcher.
 fn last_entered(line: Str) -> matchers.Matcher? {
   var bench = Workbench()
-  _ = bench.enter(line) catch _ { return none }
+  _ = bench.enter(line, Moment.epoch()) catch _ { return none }
   bench.matchers.last()
 }
 

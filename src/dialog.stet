@@ -143,7 +143,7 @@ fn complete(bench: Workbench, firing: [Alert], before: Str) -> ui.Completions {
 
 // Tries the line on a copy, so that one with a mistake stays in the editor to be corrected.
 fn validate(take trial: Workbench, line: Str) -> ui.Validation {
-  _ = trial.enter(line) catch refusal { return :invalid(refusal.message) }
+  _ = trial.enter(line, Clock.now()) catch refusal { return :invalid(refusal.message) }
   :valid
 }
 

@@ -60,10 +60,12 @@ fn load_matchers(file: cli.File) -> List<Matcher> {
 // Returns none when there are no more lines.
 fn take_line(edit asker: Dialog, edit bench: Workbench, firing: [Alert]) -> Reply? {
   claim if fails { bench.matchers == old bench.matchers }
+  claim bench.posting == old bench.posting
   claim if succeeds {
     last Dialog.ask returned answer
       and if answer is :line(line) {
-        workbench.step(old bench, line) is some(next)
+        last Clock.now returned now
+          and workbench.step(old bench, line, now) is some(next)
           and bench == next.bench
           and result == next.reply
       } else {
@@ -72,7 +74,7 @@ fn take_line(edit asker: Dialog, edit bench: Workbench, firing: [Alert]) -> Repl
   }
 
   match asker.ask(bench, firing) {
-    :line(line) => bench.enter(line)
+    :line(line) => bench.enter(line, Clock.now())
     :not_text => fail Refusal { message: "the line isn't UTF-8" }
     :canceled => {
       bench.cancel()

@@ -31,6 +31,17 @@ pub table Problem | message: Str {
 
 pub type Period { pub readonly starts: Moment, pub readonly ends: Moment }
 
+// When a silence starts, in microseconds since 1970.
+pub spec fn first_micro(start: Start?, now: Moment) -> Int {
+  if start is some(given) { given.micros() } else { now.micros().floor_div(1_000_000) * 1_000_000 }
+}
+
+// Whether a silence of this length is whole seconds, and ends after now and before the year 10000.
+pub spec fn fits(start: Start?, length: Duration, now: Moment) -> Bool {
+  length.micros() % 1_000_000 == 0
+    and now.micros() < first_micro(start, now) + length.micros() < 253_402_300_800_000_000
+}
+
 // With no start, the period starts now, rounded down to the second.
 pub fn Period.of(start: Start?, length: Duration, now: Moment) -> Period {
   require length > 0s

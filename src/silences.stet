@@ -1,8 +1,10 @@
 // A finished silence, and the rules that it has to meet.
 import time
 import unicode
+import ./alertmanager
 import ./alerts { Alert }
 import ./matchers { Matcher, all_match, is_match, mutes }
+import ./schedule { Period }
 import ./syntax
 
 pub type Length = Duration where it > 0s
@@ -24,10 +26,14 @@ pub fn has_overrides(text: Str) -> Bool { text.char_list().any(c => c is '\u{202
 // Unicode's line and paragraph separators break a line, though they aren't control characters.
 fn has_separators(text: Str) -> Bool { text.char_list().any(c => c is '\u{2028}' | '\u{2029}') }
 
+// How a silence is written: as three lines, or as JSON for Alertmanager.
+pub type Form = lines | json(author: Comment, period: Period)
+
 pub type Silence {
   pub readonly matchers: List<Matcher>,
   pub readonly length: Length,
   pub readonly comment: Comment,
+  pub readonly form: Form,
 }
   claim not all_match(@matchers, Alert { labels: Map() })
 
@@ -42,14 +48,22 @@ pub fn is_too_broad(matchers: [Matcher]) -> Bool {
 }
 
 // Returns none if the matchers are too broad.
-pub fn Silence.of(take matchers: List<Matcher>, length: Length, take comment: Comment) -> Silence? {
+pub fn Silence.of(
+  take matchers: List<Matcher>,
+  length: Length,
+  take comment: Comment,
+  take form: Form = :lines,
+) -> Silence? {
   claim (result is none) == all_match(old matchers, Alert { labels: Map() })
   claim if result is some(silence) {
-    silence.matchers == old matchers and silence.length == length and silence.comment == old comment
+    silence.matchers == old matchers
+      and silence.length == length
+      and silence.comment == old comment
+      and silence.form == old form
   }
 
   if is_too_broad(matchers) { return none }
-  Silence { matchers, length, comment }
+  Silence { matchers, length, comment, form }
 }
 
 // Whatever fires later, a silence leaves it alone if it has none of the labels that were named.
@@ -85,19 +99,26 @@ pub proof fn comment_can_be_read(silence: Silence) {
 }
 
 pub fn Silence.written(self) -> Text {
-  claim any matchers: Text {
-    syntax.is_written(matchers, @matchers)
-      and result.bytes
-        == "matchers: "
-          + matchers.bytes
-          + "\nduration: "
-          + time.format_duration(@length).bytes
-          + "\ncomment: "
-          + @comment.bytes
-          + "\n"
+  claim match @form {
+    :lines => any matchers: Text {
+      syntax.is_written(matchers, @matchers)
+        and result.bytes
+          == "matchers: "
+            + matchers.bytes
+            + "\nduration: "
+            + time.format_duration(@length).bytes
+            + "\ncomment: "
+            + @comment.bytes
+            + "\n"
+    }
+    :json(author, period) =>
+      result.bytes == alertmanager.write(@matchers, period, author, @comment).bytes + "\n"
   }
 
-  "matchers: {syntax.write(@matchers)}\n"
-    + "duration: {time.format_duration(@length)}\n"
-    + "comment: {@comment}\n"
+  match @form {
+    :lines => "matchers: {syntax.write(@matchers)}\n"
+      + "duration: {time.format_duration(@length)}\n"
+      + "comment: {@comment}\n"
+    :json(author, period) => alertmanager.write(@matchers, period, author, @comment) + "\n"
+  }
 }

@@ -3,7 +3,8 @@ import time
 import ./alerts { Alert }
 import ./commands { Command }
 import ./matchers { Matcher, all_match }
-import ./silences { Comment, Length, Silence }
+import ./schedule { Period, Start }
+import ./silences { Comment, Form, Length, Silence }
 import ./syntax
 
 part proofs/workbench
@@ -15,9 +16,22 @@ pub type Stage =
   | timing              // the silence's duration
   | commenting(Length)  // its comment
 
-pub type Workbench { pub readonly matchers: List<Matcher>, pub readonly stage: Stage }
+// What the command line says of a silence that's for Alertmanager.
+pub data Posting { author: Comment, start: Start? }
+
+pub type Workbench {
+  pub readonly matchers: List<Matcher>,
+  pub readonly stage: Stage,
+  pub readonly posting: Posting?,
+}
   claim if @stage is :editing(at) { at < @matchers.size }
-  claim if @stage is :timing | :commenting(_) { not all_match(@matchers, Alert { labels: Map() }) }
+  claim if @stage is :timing | :commenting(_) { is_ready(@matchers, @posting) }
+
+// Whether these matchers can make a silence. Alertmanager rejects an empty name.
+spec fn is_ready(matchers: [Matcher], posting: Posting?) -> Bool {
+  not all_match(matchers, Alert { labels: Map() })
+    and (posting is none or every matcher in matchers { not matcher.name.is_empty() })
+}
 
 // What the caller should do after a line.
 pub type Reply = ask | preview | help | quit | finish(Silence)
@@ -25,10 +39,10 @@ pub type Reply = ask | preview | help | quit | finish(Silence)
 // Why a line wasn't accepted.
 pub data Refusal { message: Text }
 
-pub fn Workbench.new(take loaded: List<Matcher> = []) -> Workbench {
-  claim result.matchers == old loaded and result.stage is :adding
+pub fn Workbench.new(take loaded: List<Matcher> = [], take posting: Posting? = none) -> Workbench {
+  claim result.matchers == old loaded and result.stage is :adding and result.posting == old posting
 
-  Workbench { matchers: loaded, stage: :adding }
+  Workbench { matchers: loaded, stage: :adding, posting }
 }
 
 pub fn Workbench.label(self) -> Text {
@@ -49,15 +63,15 @@ pub fn Workbench.draft(self) -> Text {
 
 // Gives up an edit, or the questions that follow `done`.
 pub fn Workbench.cancel(edit self) {
-  claim @matchers == old @matchers and @stage is :adding
+  claim @matchers == old @matchers and @stage is :adding and @posting == old @posting
 
   @stage = :adding
 }
 
-spec fn is_allowed(command: Command, argument: Str, matchers: [Matcher]) -> Bool {
+spec fn is_allowed(command: Command, argument: Str, bench: Workbench) -> Bool {
   match command {
-    :revise | :remove => argument.to_int() is some(number) and 1 <= number <= matchers.size
-    :done => argument == "" and not all_match(matchers, Alert { labels: Map() })
+    :revise | :remove => argument.to_int() is some(number) and 1 <= number <= bench.matchers.size
+    :done => argument == "" and is_ready(bench.matchers, bench.posting)
     :show | :help | :quit => argument == ""
   }
 }
@@ -82,9 +96,23 @@ spec fn is_carried_out(
   }
 }
 
+spec fn is_timely(posting: Posting?, length: Length, now: Moment) -> Bool {
+  if posting is some(given) { schedule.fits(given.start, length, now) } else { true }
+}
+
+// Whether a silence that's finished now has the form, the author and the times that were asked for.
+spec fn is_formed(form: Form, posting: Posting?, length: Length, now: Moment) -> Bool {
+  given = posting else return form is :lines
+  form is :json(author, period)
+    and author == given.author
+    and period.starts.micros() == schedule.first_micro(given.start, now)
+    and period.ends.micros() == period.starts.micros() + length.micros()
+}
+
 // proofs/workbench.stet follows the lines that a user types through these claims.
-pub fn Workbench.enter(edit self, line: Str) -> Reply {
+pub fn Workbench.enter(edit self, line: Str, now: Moment) -> Reply {
   claim if fails { identical(self, old self) }
+  claim @posting == old @posting
 
   // The matchers never change without a preview.
   claim if succeeds and result is not :preview { @matchers == old @matchers }
@@ -95,7 +123,7 @@ pub fn Workbench.enter(edit self, line: Str) -> Reply {
     if line.is_blank() {
       succeeds and result is :ask and @stage is :adding
     } else if commands.split(line) is some((command, argument)) {
-      succeeds == is_allowed(command, argument, old @matchers)
+      succeeds == is_allowed(command, argument, old self)
         and if succeeds { is_carried_out(command, argument, old self, self, result) }
     } else if syntax.read(line) returns added {
       succeeds and result is :preview and @matchers == old @matchers + added
@@ -130,7 +158,10 @@ pub fn Workbench.enter(edit self, line: Str) -> Reply {
   }
 
   claim if old @stage is :timing {
-    if time.parse_duration(line.trim()) is some(length) and length > 0s {
+    if time.parse_duration(line.trim()) is some(length)
+        and length > 0s
+        and is_timely(@posting, length, now)
+        and (@posting is none or schedule.is_whole_seconds(line.trim())) {
       succeeds and result is :ask and @stage == :commenting(length)
     } else {
       fails
@@ -138,11 +169,12 @@ pub fn Workbench.enter(edit self, line: Str) -> Reply {
   }
 
   claim if old @stage is :commenting(length) {
-    if Comment.of(line.trim()) is some(comment) {
+    if Comment.of(line.trim()) is some(comment) and is_timely(@posting, length, now) {
       succeeds
         and result is :finish(silence)
         and silence.length == length
         and silence.comment == comment
+        and is_formed(silence.form, @posting, length, now)
     } else {
       fails
     }
@@ -166,11 +198,14 @@ pub fn Workbench.enter(edit self, line: Str) -> Reply {
       :preview
     }
     :timing => {
-      @stage = :commenting(read_length(line))
+      length = read_length(line)
+      if @posting is some(posting) { posting.check_length(line, length, now) }
+      @stage = :commenting(length)
       :ask
     }
     :commenting(length) => {
-      silence = Silence.of(@matchers, length, read_comment(line))
+      form: Form = if @posting is some(posting) { posting.form(length, now) } else { :lines }
+      silence = Silence.of(@matchers, length, read_comment(line), form)
       :finish(silence else panic("`done` refuses matchers that are too broad"))
     }
   }
@@ -200,6 +235,7 @@ fn Workbench.run(edit self, command: Command, argument: Str) -> Reply {
     _ if not argument.is_empty() => fail Refusal { message: "nothing goes after {command.word()}" }
     :show => :preview
     :done => {
+      if @posting is not none { check_names(@matchers) }
       if silences.is_too_broad(@matchers) { fail Refusal { message: silences.too_broad_message } }
       @stage = :timing
       :ask
@@ -223,6 +259,28 @@ fn read_matchers(line: Str) -> List<Matcher> {
 fn read_length(line: Str) -> Length {
   if time.parse_duration(line.trim()) is some(duration) and duration > 0s { return duration }
   fail Refusal { message: "expected a duration above zero, such as 45m, 1h30m or 2d" }
+}
+
+fn check_names(matchers: [Matcher]) {
+  at = matchers.find_where(matcher => matcher.name.is_empty()) else return
+  fail Refusal { message: "matcher {at + 1} has an empty name, which Alertmanager rejects" }
+}
+
+fn Posting.check_length(self, line: Str, length: Length, now: Moment) {
+  if not schedule.is_whole_seconds(line.trim()) {
+    fail Refusal { message: schedule.Problem.fractional.message }
+  }
+
+  _ = Period.of(@start, length, now) catch problem { fail Refusal { message: problem.message } }
+}
+
+// Time has passed since the duration was accepted, so it may no longer fit.
+fn Posting.form(self, length: Length, now: Moment) -> Form {
+  period = Period.of(@start, length, now) catch problem {
+    fail Refusal { message: "{problem.message}, so back out and give another duration" }
+  }
+
+  :json(@author, period)
 }
 
 fn read_comment(line: Str) -> Comment {

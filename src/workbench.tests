@@ -1,6 +1,10 @@
-fn after(lines: [Text]) -> Workbench {
-  var bench = Workbench()
-  for line in lines { _ = bench.enter(line) }
+import ./helpers { moment }
+
+const now = moment("2099-01-07T21:00:00.5Z")
+
+fn after(lines: [Text], posting: Posting? = none) -> Workbench {
+  var bench = Workbench([], posting)
+  for line in lines { _ = bench.enter(line, now) }
   bench
 }
 
@@ -21,7 +25,7 @@ test "written matchers can be entered, whatever their labels are called" (
 
 test "a line with a mistake adds none of its matchers" {
   var bench = after(["a=1"])
-  expect bench.enter(each("b=2, c", "quit now")) fails Refusal { .. }
+  expect bench.enter(each("b=2, c", "quit now"), now) fails Refusal { .. }
   expect bench == after(["a=1"])
 }
 
@@ -38,7 +42,7 @@ test "each mistake in a matcher is explained" {
   )
 
   var bench = Workbench()
-  expect bench.enter(line) fails refusal and refusal.message == message
+  expect bench.enter(line, now) fails refusal and refusal.message == message
 }
 
 test "remove takes out one matcher, and the later ones move up" {
@@ -55,7 +59,7 @@ test "edit replaces a matcher in its place, and a blank line keeps it" {
 
 test "a mistake in an edit leaves it open" {
   var bench = after(["a=1", "edit 1"])
-  expect bench.enter("a") fails Refusal { .. }
+  expect bench.enter("a", now) fails Refusal { .. }
   expect bench == after(["a=1", "edit 1"])
 }
 
@@ -63,39 +67,91 @@ test "edit and remove need the number of a matcher" {
   command = each("edit", "remove")
   var bench = after(["a=1, b=2"]), empty = Workbench()
   expect bench.enter(
-    command + each("", " 0", " 3", " -1", " 1 2", " a", " 99999999999999999999")
+    command + each("", " 0", " 3", " -1", " 1 2", " a", " 99999999999999999999"),
+    now,
   ) fails Refusal { message: "expected a matcher's number, from 1 to 2" }
-  expect empty.enter("{command} 1") fails Refusal { message: "there are no matchers yet" }
+  expect empty.enter("{command} 1", now) fails Refusal { message: "there are no matchers yet" }
 }
 
 test "done asks for a duration and a comment" {
   var bench = after(["a=1", "done", " 1d 2h "])
-  expect bench.enter(" edit 1 ")
+  expect bench.enter(" edit 1 ", now)
     == :finish(Silence.of(syntax.read("a=1"), 26h, "edit 1") else panic("a=1 is narrow"))
 }
 
 test "done is refused while the matchers are too broad" {
   var bench = each(after([]), after(["a!=1"]), after(["a!=1, b=2", "remove 2"]))
-  expect bench.enter("done") fails Refusal { .. }
+  expect bench.enter("done", now) fails Refusal { .. }
   expect bench.stage == :adding
 }
 
 test "a duration needs a unit, and has to be above zero" {
   var bench = after(["a=1", "done"])
-  expect bench.enter(each("", "2", "0s", "-1h", "soon", "99999999999999999999d")) fails Refusal {
-    ..,
-  }
+  expect bench.enter(
+    each("", "2", "0s", "-1h", "soon", "99999999999999999999d"),
+    now,
+  ) fails Refusal { .. }
 }
 
 test "a comment can't be blank, or add a line to the silence" {
   var bench = after(["a=1", "done", "1h"])
-  expect bench.enter(each("", " ", "\u{3000}")) fails Refusal { .. }
+  expect bench.enter(each("", " ", "\u{3000}"), now) fails Refusal { .. }
   line_break = each("\n", "\r", "\u{b}", "\u{c}", "\u{85}", "\u{2028}", "\u{2029}")
-  expect bench.enter("why{line_break}matchers: b=2") fails Refusal { .. }
+  expect bench.enter("why{line_break}matchers: b=2", now) fails Refusal { .. }
 }
 
 test "a comment can be in any script, with the marks that set its direction" {
   var bench = after(["a=1", "done", "1h"])
   comment = each("mise à jour – 数据库", "\u{200f}שדרוג db-1")
-  expect bench.enter(comment) is :finish(silence) and silence.comment == comment
+  expect bench.enter(comment, now) is :finish(silence) and silence.comment == comment
+}
+
+fn starting(text: Str) -> Posting {
+  Posting { author: "oncall", start: schedule.read_start(text) }
+}
+
+const starting_now = Posting { author: "oncall", start: none }
+
+test "for Alertmanager, done is refused until no name is empty" {
+  var bench = after([each(`a=1, ""=x, ""=y`, `a!=1, ""!=x`)], starting_now)
+  expect bench.enter("done", now) fails Refusal {
+    message: "matcher 2 has an empty name, which Alertmanager rejects",
+  }
+
+  expect after([`a=1, ""=x`, "remove 2", "done"], starting_now).stage == :timing
+}
+
+test "for Alertmanager, a duration that doesn't fit is refused with the reason" {
+  (posting, line, message) = each(
+    (starting_now, "1.5s", "the duration has to be whole seconds"),
+    (starting_now, "1h1ns", "the duration has to be whole seconds"),
+    (starting_now, "8000y", "the silence would end after the year 9999"),
+    (starting("2099-01-07T20:00:00Z"), "1h", "the silence would already have ended"),
+  )
+
+  var bench = after(["a=1", "done"], posting)
+  expect bench.enter(line, now) fails refusal and refusal.message == message
+  expect bench == after(["a=1", "done"], posting)
+}
+
+test "the three lines take what Alertmanager wouldn't" {
+  expect after([`""=x`, "done", each("1.5s", "8000y")]).stage is :commenting(_)
+}
+
+test "with no start, a silence starts when its comment is accepted" {
+  var bench = after(["a=1", "done", " 1h "], starting_now)
+  expect bench.enter("why", now + 2h) is :finish(silence)
+    and silence.written().contains(`"2099-01-07T23:00:00Z","endsAt":"2099-01-08T00:00:00Z"`)
+}
+
+test "a comment is refused if by then the duration no longer fits" {
+  (posting, later, reason) = each(
+    (starting("2099-01-07T20:30:00Z"), "2099-01-07T21:30:00Z", "already have ended"),
+    (starting_now, "9999-12-31T23:00:00Z", "end after the year 9999"),
+  )
+
+  var bench = after(["a=1", "done", "1h"], posting)
+  expect bench.enter("why", moment(later)) fails refusal
+    and refusal.message == "the silence would {reason}, so back out and give another duration"
+  expect bench.enter("why", moment(later) - 1us) is :finish(_)
 }

@@ -5,8 +5,8 @@ part of workbench
 pub data Step { bench: Workbench, reply: Reply }
 
 // Returns none if the line is refused. A claim can't call `enter` itself, since that edits.
-pub fn step(take bench: Workbench, line: Str) -> Step? {
-  reply = bench.enter(line) catch _ { return none }
+pub fn step(take bench: Workbench, line: Str, now: Moment) -> Step? {
+  reply = bench.enter(line, now) catch _ { return none }
   Step { bench, reply }
 }
 
@@ -26,58 +26,59 @@ spec fn asks(step: Step?, matchers: [Matcher], stage: Stage) -> Bool {
     and next.reply is :ask
 }
 
-pub proof fn pasting_adds(bench: Workbench, added: [Matcher]) {
+pub proof fn pasting_adds(bench: Workbench, added: [Matcher], now: Moment) {
   require bench.stage is :adding, added.size > 0
 
-  claim previews(step(bench, syntax.write(added)), bench.matchers + added)
+  claim previews(step(bench, syntax.write(added), now), bench.matchers + added)
 }
 
-pub proof fn remove_takes_out(bench: Workbench, line: Str, number: Int) {
+pub proof fn remove_takes_out(bench: Workbench, line: Str, number: Int, now: Moment) {
   require bench.stage is :adding, line.bytes == "remove " + signed_decimal(number)
 
   claim if 1 <= number <= bench.matchers.size {
-    previews(step(bench, line), bench.matchers.without(number - 1))
+    previews(step(bench, line, now), bench.matchers.without(number - 1))
   } else {
-    step(bench, line) is none
+    step(bench, line, now) is none
   }
 
   commands.numbered_is_split(line, :remove, number)
 }
 
-pub proof fn edit_chooses(bench: Workbench, line: Str, number: Int) {
+pub proof fn edit_chooses(bench: Workbench, line: Str, number: Int, now: Moment) {
   require bench.stage is :adding, line.bytes == "edit " + signed_decimal(number)
 
   claim if 1 <= number <= bench.matchers.size {
-    asks(step(bench, line), bench.matchers, :editing(number - 1))
+    asks(step(bench, line, now), bench.matchers, :editing(number - 1))
   } else {
-    step(bench, line) is none
+    step(bench, line, now) is none
   }
 
   commands.numbered_is_split(line, :revise, number)
 }
 
 // To accept the text that an edit starts with changes nothing.
-pub proof fn draft_keeps(bench: Workbench, at: Size) {
+pub proof fn draft_keeps(bench: Workbench, at: Size, now: Moment) {
   require bench.stage == :editing(at)
 
-  claim previews(step(bench, bench.draft()), bench.matchers)
+  claim previews(step(bench, bench.draft(), now), bench.matchers)
 
   prove syntax.is_written(bench.draft(), [bench.matchers[at]])
 }
 
 // A matcher is only lost by `remove` or by an edit, since to lose one could mute more.
-pub proof fn nothing_else_removes(bench: Workbench, line: Str) {
+pub proof fn nothing_else_removes(bench: Workbench, line: Str, now: Moment) {
   require bench.stage is not :editing(_), commands.split(line) is not some((:remove, _))
 
-  claim if step(bench, line) is some(next) { bench.matchers.is_prefix_of(next.bench.matchers) }
+  claim if step(bench, line, now) is some(next) { bench.matchers.is_prefix_of(next.bench.matchers) }
 }
 
-pub proof fn done_accepts(bench: Workbench) {
+pub proof fn done_accepts(bench: Workbench, now: Moment) {
   require bench.stage is :adding
 
-  claim if all_match(bench.matchers, Alert { labels: Map() }) {
-    step(bench, "done") is none
+  claim if all_match(bench.matchers, Alert { labels: Map() })
+      or (bench.posting is not none and any matcher in bench.matchers { matcher.name.is_empty() }) {
+    step(bench, "done", now) is none
   } else {
-    asks(step(bench, "done"), bench.matchers, :timing)
+    asks(step(bench, "done", now), bench.matchers, :timing)
   }
 }
