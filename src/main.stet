@@ -1,4 +1,4 @@
-// silence [--from FILE] ALERTS
+// silence [--json --author NAME [--start TIME]] [--from FILE] ALERTS
 //
 // Loads the firing alerts, passes each typed line to the workbench, and writes the finished silence
 // to standard output.
@@ -13,8 +13,9 @@ import ./commands
 import ./dialog { Dialog }
 import ./matchers { Matcher }
 import ./preview
-import ./silences { Silence }
-import ./workbench { Refusal, Reply, Workbench }
+import ./schedule
+import ./silences { Comment, Silence }
+import ./workbench { Posting, Refusal, Reply, Workbench }
 
 // Standard output gets one silence at most, and it's the one that the conversation ended with.
 // The other exceptions are for --help and the line editor.
@@ -36,9 +37,43 @@ claim before io.write_stdout(bytes) {
 data Options {
   alerts: cli.File,  // the firing alerts, in JSON: [{"labels": {"host": "db-1"}}]
   from: cli.File?,   // start with the matchers of this silence, in Alertmanager's JSON
+  json: Bool,        // write one line of JSON, to post to Alertmanager's /api/v2/silences
+  author: Text?,     // who the silence is by, which --json needs
+  start: Text?,      // with --json, start at a time such as 2099-01-07T22:00:00+01:00, and not now
 }
 
-Options is cli.Cli { alerts as "ALERTS", from as "--from FILE" }
+Options is cli.Cli {
+  alerts as "ALERTS"
+  from as "--from FILE"
+  author as "--author NAME"
+  start as "--start TIME"
+}
+
+fn invalid(message: LogLine) -> cli.Error { cli.invalid("silence", message) }
+
+// Returns none unless the silence is for Alertmanager.
+fn Options.posting(self) -> Posting? {
+  if not @json {
+    if @author is none and @start is none { return none }
+    fail invalid("--author and --start need --json")
+  }
+
+  name = @author else fail invalid("--json needs --author")
+  author =
+    read_author(name) else fail invalid("--author has to be a name, in one line of plain text")
+  text = @start else return Posting { author, start: none }
+  start = schedule.read_start(text) else fail invalid(bad_start_message)
+  Posting { author, start }
+}
+
+const bad_start_message: LogLine =
+  "--start has to be a real time from 1970 to 9999, written like 2099-01-07T22:00:00+01:00"
+
+// An argument has escapes for bytes that aren't UTF-8, which a comment can't have.
+fn read_author(argument: Str) -> Comment? {
+  name = try system.raw_name_bytes(argument).into_text()
+  Comment.of(name.trim())
+}
 
 // The ways that a run can end without a silence. Each one holds the message for the user.
 type Failure = abandoned(Text) | read_failed(Text) | write_failed(Text)
@@ -90,7 +125,7 @@ spec fn is_previewed(matchers: [Matcher]) -> Bool {
     or (last preview.lines(previewed, _) returned _ and previewed == matchers)
 }
 
-fn converse(firing: [Alert], loaded: [Matcher]) -> Silence {
+fn converse(firing: [Alert], loaded: [Matcher], posting: Posting?) -> Silence {
   // The silence has the matchers that were last previewed, and each preview is shown.
   claim if succeeds {
     last preview.lines(previewed, _) returned _ and previewed == result.matchers
@@ -99,7 +134,9 @@ fn converse(firing: [Alert], loaded: [Matcher]) -> Silence {
   // The matchers start as those that were loaded. Only a line changes them, and the silence is the
   // one that the last line finished.
   claim before take_line(_, bench, _) {
-    is_previewed(bench.matchers) and if take_line never called { bench.matchers == loaded }
+    is_previewed(bench.matchers)
+      and bench.posting == posting
+      and if take_line never called { bench.matchers == loaded }
   }
 
   claim before preview.lines(matchers, alerts) {
@@ -117,12 +154,12 @@ fn converse(firing: [Alert], loaded: [Matcher]) -> Silence {
 
   claim after preview.lines returned lines { dialog.show(lines) called }
 
-  var asker = Dialog(), bench = Workbench(loaded), line_number = 0
+  var asker = Dialog(), bench = Workbench(loaded, posting), line_number = 0
   count = firing.size.with_noun("firing alert", "firing alerts")
   dialog.show(["Loaded {count}. Type a matcher such as service=billing, or help."])
   if not loaded.is_empty() { dialog.show(preview.lines(bench.matchers, firing)) }
   loop {
-    invariant is_previewed(bench.matchers)
+    invariant is_previewed(bench.matchers) and bench.posting == posting
 
     line_number += 1
     reply = take_line(edit asker, edit bench, firing) catch e {
@@ -164,10 +201,10 @@ fn report_refusal(edit asker: Dialog, line_number: Int, refusal: Refusal) {
   }
 }
 
-fn run(options: Options) {
+fn run(options: Options, posting: Posting?) {
   firing = load_alerts(options.alerts)
   loaded: List<Matcher> = if options.from is some(file) { load_matchers(file) } else { [] }
-  silence = dialog.uninterrupted(() => converse(firing, loaded))
+  silence = dialog.uninterrupted(() => converse(firing, loaded, posting))
   io.write_stdout(silence.written()) catch e {
     dialog.show([silence.written().trim_end()])  // So that the work isn't lost.
     fail Failure.write_failed("the silence above wasn't written: {e.text()}")
@@ -180,7 +217,8 @@ fn report_error(exit_code: u8, message: Str) -> u8 {
 
 fn main() -> u8 {
   options = cli.read<Options>("silence", reject_repeats: true) catch e { return cli.report(e) }
-  run(options) catch failure {
+  posting = options.posting() catch e { return cli.report(e) }
+  run(options, posting) catch failure {
     return match failure {
       :abandoned(message) => report_error(1, message)
       :read_failed(message) => report_error(2, message)

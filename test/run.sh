@@ -37,5 +37,10 @@ expect_exit 2 "$PROGRAM" alerts < .
 expect_text err 'standard input'
 test ! -s out
 
+# An author that isn't UTF-8 is refused, as such a comment is.
+expect_exit 2 "$PROGRAM" --json --author "$(printf 'caf\351')" alerts < script
+expect_text err '--author has to be a name'
+test ! -s out
+
 expect_exit 0 "$PROGRAM" --help
 expect_text out usage
