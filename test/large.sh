@@ -16,3 +16,10 @@ printf '%s\ndone\n1h\nwhy\n' "$matchers" | "$PROGRAM" alerts > out 2> err
 printf 'matchers: %s\nduration: 1h0m0s\ncomment: why\n' "$matchers" | cmp - out
 grep -qx 'Mutes 50,000 of 100,000 firing alerts.' err
 test "$(grep -c '^  host=db-' err)" = 100000
+
+# A prefix of a million dots and 100,000 more matchers go out as JSON, and are loaded back.
+echo '[]' > alerts
+matchers="host^=$(head -c 1000000 /dev/zero | tr '\0' .)$(seq -f ', id!=%.0f' 100000 | tr -d '\n')"
+printf '%s\ndone\n1h\nwhy\n' "$matchers" | "$PROGRAM" --json --author oncall alerts > old.json 2> err
+printf 'done\n1h\nwhy\n' | "$PROGRAM" --from old.json alerts > out 2> err
+printf 'matchers: %s\nduration: 1h0m0s\ncomment: why\n' "$matchers" | cmp - out
