@@ -61,7 +61,7 @@
   stay as they are.
 - With `--json`, `done` names the first matcher whose name is empty, even if the matchers are also
   too broad. Whether a duration is whole seconds is judged to the nanosecond, so `1000ms` is and
-  `1s1ns` isn't.
+  `1s1ns` isn't. Without `--start`, a clock that's set before 1970 refuses every duration.
 - `--author` is trimmed and checked as a comment is, so it has to be UTF-8.
 - `--start` has a capital `T`, and then `Z` or an offset with a colon. A fraction is refused, even
   `.000`, and so is a leap second.

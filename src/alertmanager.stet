@@ -1,15 +1,28 @@
 // Silences in Alertmanager's JSON, where a prefix is a regular expression.
 import json { Json }
 import time
-import ./alerts { Unreadable }
-import ./matchers { Matcher }
+import ./alerts { Alert, Unreadable }
+import ./matchers { Matcher, is_match }
 import ./schedule { Period }
 import ./syntax
+
+part proofs/alertmanager
 
 // A matcher as Alertmanager has it.
 data Entry { name: Text, value: Text, is_regex: Bool, is_equal: Bool = true }
 
 Entry is Json { casing = :camel }
+
+// What's written for a silence.
+data Posted {
+  matchers: List<Entry>,
+  starts_at: Moment,
+  ends_at: Moment,
+  created_by: Text,
+  comment: Text,
+}
+
+Posted is Json { casing = :camel }
 
 // Each matcher is decoded by itself, so that a refusal can give the number that a preview would.
 data Saved is Json { matchers: List<json.RawJson> }
@@ -23,14 +36,43 @@ fn is_special(byte: u8) -> Bool {
 
 // Returns one line for /api/v2/silences, without its line break.
 pub fn write(matchers: [Matcher], period: Period, author: Str, comment: Str) -> Text {
-  entries = matchers.map(Entry.of)
-  "\{\"matchers\":[{entries.map(write_entry).join(",")}],"
-    + "\"startsAt\":\"{time.Timestamp.of(period.starts)}\","
-    + "\"endsAt\":\"{time.Timestamp.of(period.ends)}\","
-    + "\"createdBy\":{quote(author)},\"comment\":{quote(comment)}}"
+  claim any posted: Posted {
+    json.means(result.bytes, posted)
+      and are_written(posted.matchers, matchers)
+      and (posted.starts_at, posted.ends_at) == (period.starts, period.ends)
+      and posted.created_by == author
+      and posted.comment == comment
+  }
+
+  claim syntax.is_printable(result.chars.remaining())
+
+  posted = Posted {
+    matchers: matchers.map(Entry.of),
+    starts_at: period.starts,
+    ends_at: period.ends,
+    created_by: author,
+    comment,
+  }
+
+  // The line isn't the JSON library's work, so it's read back by that library before it's trusted.
+  line = posted.line()
+  if json.try_decode<Posted>(line) != posted or line.char_list().any(syntax.needs_code) {
+    panic("a silence's JSON is one printable line that reads back")
+  }
+
+  line
+}
+
+fn Posted.line(self) -> Text {
+  "\{\"matchers\":[{@matchers.map(write_entry).join(",")}],"
+    + "\"startsAt\":\"{time.Timestamp.of(@starts_at)}\","
+    + "\"endsAt\":\"{time.Timestamp.of(@ends_at)}\","
+    + "\"createdBy\":{quote(@created_by)},\"comment\":{quote(@comment)}}"
 }
 
 fn Entry.of(matcher: Matcher) -> Entry {
+  claim is_entry_for(result, matcher, "(?s)")
+
   is_regex = matcher.operator is :starts_with
   Entry {
     name: matcher.name,
@@ -41,8 +83,12 @@ fn Entry.of(matcher: Matcher) -> Entry {
 }
 
 fn write_prefix(prefix: Str) -> Text {
+  claim result.bytes == "(?s)" + pattern_for(prefix.bytes)
+
   var literal = List<u8>()
-  for byte in prefix.bytes {
+  for at, byte in prefix.bytes {
+    invariant literal + pattern_for(prefix.bytes[at..]) == pattern_for(prefix.bytes)
+
     if is_special(byte) { literal.push('\\') }
     literal.push(byte)
   }
@@ -73,21 +119,42 @@ fn write_code(code: Int) -> Text {
   "\\u{high.hex(4)}\\u{low.hex(4)}"
 }
 
-// Reads the matchers of one silence, and ignores the rest of it. To skip a matcher would mute too
-// much, so one that can't be read refuses them all.
-pub fn read(contents: [u8]) -> List<Matcher> {
+// Reads the matchers of one silence, and ignores the rest of it.
+pub fn read(contents: [u8]) -> List<Matcher> { matchers_of(read_entries(contents)) }
+
+fn read_entries(contents: [u8]) -> List<Entry> {
   saved = json.decode<Saved>(contents) catch e { fail unreadable("that isn't a silence", e) }
   if saved.matchers.is_empty() { fail Unreadable { message: "that silence has no matchers" } }
-  var loaded = List<Matcher>()
+  var entries = List<Entry>()
   for at, raw in saved.matchers {
-    place = "matcher {at + 1} of that silence"
-
     // This is strict, or half of a surrogate pair would be read as another character.
     entry = json.decode_strict<Entry>(raw.text(), ignores_unknown_names: true) catch e {
-      fail unreadable("{place} can't be read", e)
+      fail unreadable("matcher {at + 1} of that silence can't be read", e)
     }
 
-    loaded.push(entry.matcher() else fail Unreadable { message: "{place} {entry.obstacle()}" })
+    entries.push(entry)
+  }
+
+  entries
+}
+
+// To skip an entry would mute too much, so one that has no matcher refuses them all.
+fn matchers_of(entries: [Entry]) -> List<Matcher> {
+  claim if succeeds { are_loaded(entries, result) }
+  claim every meant: List<Matcher> {
+    if are_loaded(entries, meant) { succeeds and result == meant }
+  }
+
+  var loaded = List<Matcher>()
+  for at, entry in entries {
+    invariant are_loaded(entries[..at], loaded)
+    invariant every meant: List<Matcher> {
+      if are_loaded(entries, meant) { loaded == meant[..at] }
+    }
+
+    matcher = entry.matcher()
+      else fail Unreadable { message: "matcher {at + 1} of that silence {entry.obstacle()}" }
+    loaded.push(matcher)
   }
 
   loaded
@@ -99,6 +166,14 @@ fn unreadable(problem: Str, cause: json.Error) -> Unreadable {
 
 // Returns none if no operator stands for the entry.
 fn Entry.matcher(self) -> Matcher? {
+  claim if result is some(found) {
+    is_entry_for(self, found, "(?s)") or is_entry_for(self, found, "")
+  }
+
+  claim every meant: Matcher {
+    if is_entry_for(self, meant, "(?s)") or is_entry_for(self, meant, "") { result == meant }
+  }
+
   if not @is_regex {
     return Matcher {
       name: @name,
@@ -124,8 +199,21 @@ fn Entry.obstacle(self) -> Str {
 // Returns none unless the pattern is a literal and then `.*`, with a backslash before just those
 // characters of the literal that are special.
 fn read_prefix(pattern: [u8]) -> List<u8>? {
+  claim if result is some(prefix) { pattern == pattern_for(prefix) }
+  claim every meant: List<u8> {
+    if pattern == pattern_for(meant) { result == meant }
+  }
+
   var prefix = List<u8>(), rest = pattern
   loop {
+    invariant pattern == literal_for(prefix) + rest
+
+    invariant every meant: List<u8> {
+      if pattern == pattern_for(meant) {
+        prefix.is_prefix_of(meant) and rest == pattern_for(meant[prefix.size..])
+      }
+    }
+
     (byte, size) = match rest {
       ['.', '*'] => return prefix
       ['\\', special, ..] if is_special(special) => (special, 2)
@@ -133,6 +221,7 @@ fn read_prefix(pattern: [u8]) -> List<u8>? {
       else => return none
     }
 
+    proof one_more(prefix, byte)
     prefix.push(byte)
     rest = rest[size..]
   }

@@ -25,29 +25,39 @@ pub fn is_whole_seconds(text: Str) -> Bool {
 
 pub table Problem | message: Str {
   fractional      | "the duration has to be whole seconds"
+  too_early       | "the clock is set before 1970"
   too_late        | "the silence would end after the year 9999"
   over            | "the silence would already have ended"
 }
 
 pub type Period { pub readonly starts: Moment, pub readonly ends: Moment }
+  claim Moment.epoch() <= @starts < @ends <= last_second
+  claim @starts.micros() % 1_000_000 == 0 and @ends.micros() % 1_000_000 == 0
 
 // When a silence starts, in microseconds since 1970.
 pub spec fn first_micro(start: Start?, now: Moment) -> Int {
   if start is some(given) { given.micros() } else { now.micros().floor_div(1_000_000) * 1_000_000 }
 }
 
-// Whether a silence of this length is whole seconds, and ends after now and before the year 10000.
+// Whether a silence of this length is whole seconds, is within 1970 to 9999, and ends after now.
 pub spec fn fits(start: Start?, length: Duration, now: Moment) -> Bool {
   length.micros() % 1_000_000 == 0
+    and first_micro(start, now) >= 0
     and now.micros() < first_micro(start, now) + length.micros() < 253_402_300_800_000_000
 }
 
 // With no start, the period starts now, rounded down to the second.
 pub fn Period.of(start: Start?, length: Duration, now: Moment) -> Period {
   require length > 0s
+  claim succeeds == fits(start, length, now)
+  claim if succeeds {
+    result.starts.micros() == first_micro(start, now)
+      and result.ends.micros() == result.starts.micros() + length.micros()
+  }
 
   if length.round_down(1s) != length { fail Problem.fractional }
   starts: Moment = start else now.round_down(1s)
+  if starts < Moment.epoch() { fail Problem.too_early }
   ends = starts + length
   if ends > last_second { fail Problem.too_late }
   if ends <= now { fail Problem.over }

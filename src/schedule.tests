@@ -57,3 +57,4 @@ test "a period ends by the last second of 9999" {
 }
 
 expect Period.of(none, 1500ms, Moment.epoch()) fails :fractional
+expect Period.of(none, 1h, Moment.epoch() - 1us) fails :too_early
