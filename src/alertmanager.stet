@@ -148,9 +148,6 @@ fn matchers_of(entries: [Entry]) -> List<Matcher> {
   var loaded = List<Matcher>()
   for at, entry in entries {
     invariant are_loaded(entries[..at], loaded)
-    invariant every meant: List<Matcher> {
-      if are_loaded(entries, meant) { loaded == meant[..at] }
-    }
 
     matcher = entry.matcher()
       else fail Unreadable { message: "matcher {at + 1} of that silence {entry.obstacle()}" }
@@ -207,7 +204,6 @@ fn read_prefix(pattern: [u8]) -> List<u8>? {
   var prefix = List<u8>(), rest = pattern
   loop {
     invariant pattern == literal_for(prefix) + rest
-
     invariant every meant: List<u8> {
       if pattern == pattern_for(meant) {
         prefix.is_prefix_of(meant) and rest == pattern_for(meant[prefix.size..])

@@ -183,7 +183,7 @@ pub fn Workbench.enter(edit self, line: Str, now: Moment) -> Reply {
   prove every meant: List<Matcher> {
     if syntax.is_written(line, meant) { not line.is_blank() and commands.split(line) is none }
   } by {
-    syntax.written_is_not_blank(line, meant)
+    syntax.written_is_not_blank(line, meant)  // Or it would be skipped, and not read.
     commands.written_is_no_command(line, meant)
   }
 

@@ -116,8 +116,6 @@ pub proof fn written_is_not_blank(text: Str, matchers: [Matcher]) {
   require is_written(text, matchers)
 
   claim not text.is_blank()
-
-  code_points(text)
 }
 
 // An operator or a quote comes before the first space, so the first word isn't just letters.
