@@ -45,6 +45,46 @@ After the preview, that writes the following. The matchers can be pasted back at
 The exit code is 0 if a silence was written, 1 if none was finished, 2 for a wrong command line or
 input that can't be read, and 3 if the silence couldn't be written.
 
+## With Alertmanager
+`--json --author NAME` holds the same conversation, but writes one line to post to
+`/api/v2/silences`. The program sends nothing itself. Here is a whole run:
+
+    curl -fsS "$ALERTMANAGER/api/v2/alerts" > tmp/alerts.json
+    tmp/silence --json --author oncall --start 2099-01-07T22:00:00+01:00 tmp/alerts.json \
+      > tmp/silence.json
+    matcher> host^=db-
+    ...
+    Mutes 3 of 5 firing alerts.
+    matcher> done
+    duration> 2h
+    comment> db upgrade
+    curl -fsS -H 'Content-Type: application/json' --data-binary @tmp/silence.json \
+      "$ALERTMANAGER/api/v2/silences"
+
+That posts the following. A prefix becomes a regular expression, with a backslash before each of
+`\.+*?()|[]{}^$` in it, and `(?s)` lets the dot match a line break.
+
+    {"matchers":[{"name":"host","value":"(?s)db-.*","isRegex":true,"isEqual":true}],"startsAt":"2099-01-07T21:00:00Z","endsAt":"2099-01-07T23:00:00Z","createdBy":"oncall","comment":"db upgrade"}
+
+`--start` takes a time in whole seconds, with its offset or `Z`, from 1970 to 9999 in UTC. Without
+it, the silence starts when the comment is accepted, rounded down to the second. With `--json`,
+`done` is refused while a matcher's name is empty. So is a duration that isn't whole seconds, or
+that would end the silence after the year 9999, or no later than now.
+
+`--from FILE`, with or without `--json`, starts with the matchers of one silence in that form, from
+this program or from Alertmanager. They're previewed, and then behave as if typed.
+
+    curl -fsS "$ALERTMANAGER/api/v2/silence/$ID" > tmp/old.json
+    tmp/silence --json --author oncall --from tmp/old.json tmp/alerts.json > tmp/silence.json
+
+All other fields are ignored, so the result is a new silence, with its own duration and comment.
+**The old one stays in force** until it ends, or you expire it in Alertmanager.
+
+Each matcher needs `name`, `value` and `isRegex`, and a missing `isEqual` means true. A regular
+expression loads as `^=` if it isn't negated and has the form above, with or without `(?s)`. Any
+other, such as `db-1|db-2` or `db.1.*`, refuses the whole file, since skipping a matcher would mute
+too much. So does having no matchers.
+
 ## What's proved
 The proofs are about runs that don't crash or hang, and rely on the claims of Stet's libraries.
 
@@ -53,9 +93,10 @@ The proofs are about runs that don't crash or hang, and rely on the claims of St
   has the rest, both in the order that they were loaded. Each alert's line gives just its labels
   that aren't empty. The counts, the matchers' numbers and the two warnings are right. Sorting the
   labels, and getting the lines onto the screen, are only tested.
-- **Too broad.** `done` is refused exactly when the matchers all match an alert with no labels, and
-  no finished silence has such matchers. So it never mutes an alert that has none of the labels
-  named. It may still mute all that's firing, as `alertname!=""` does, with a warning.
+- **Too broad.** `done` is refused exactly when the matchers all match an alert with no labels, or,
+  with `--json`, one has an empty name. No finished silence is that broad, whether its matchers were
+  typed or loaded. So it never mutes an alert that has none of the labels named. It may still mute
+  all that's firing, as `alertname!=""` does, with a warning.
 - **Reading back.** The text that's written for one or more matchers reads back as the same
   matchers, whatever characters they hold. Entered at the prompt, it adds those matchers, even if a
   label is named like a command. It has no line break, control character or invisible character.
@@ -66,9 +107,22 @@ The proofs are about runs that don't crash or hang, and rely on the claims of St
   means when it has other spaces or quotes than the program would write is only tested, and so is
   which mistakes are refused.
 - **The silence.** At most one is written, and it has the matchers that were last previewed, and the
-  duration and the comment that were given. Neither a matcher nor the comment can add a line to it.
-  Besides that, only `--help` and the line editor can reach standard output. That the editor puts
-  nothing in a redirected silence is only tested.
+  duration and the comment that were given. Neither a matcher nor the comment can add a line to the
+  three. Besides that, only `--help` and the line editor can reach standard output. That the editor
+  puts nothing in a redirected silence is only tested.
+- **Alertmanager's matchers.** Each matcher becomes one of Alertmanager's, in order, which matches
+  just the same alerts, whatever fires later. That's by a small model of its matching, which covers
+  literal characters and a final `.*`. The written patterns are also tested with Python's regular
+  expressions, but nothing is tried on Alertmanager itself.
+- **Its times.** They're whole seconds within 1970 to 9999. The silence starts at the given start,
+  or else at the clock's second for the comment, and ends after that reading of the clock, exactly
+  the duration later. Reading `--start` and `--author` is only tested, and so is refusing a duration
+  that's off by less than a microsecond.
+- **Loading.** Each of a file's matchers becomes one here, in order, or else the file is refused. It
+  matches the same alerts, except that a pattern with no `(?s)` gains values with a line break. The
+  matchers that the program gives Alertmanager convert back to the same ones. The conversation
+  starts with those loaded, and previews them before any question. Finding the matchers in the
+  file's JSON is only tested.
 - **Completion.** Every candidate is a name that a firing alert has, or a value that one has for the
   label being completed, where a missing label counts as empty. It's quoted so that it reads back as
   that word. Finding the word and the label before the cursor is only tested, and so is offering all
@@ -77,12 +131,18 @@ The proofs are about runs that don't crash or hang, and rely on the claims of St
 ## What's checked as it runs
 A duration is checked to be above zero when it's entered, and a comment to be one line that has
 something besides spaces and invisible characters, and no control character, U+202D or U+202E. It's
-proved that just those that pass are accepted.
+proved that just those that pass are accepted, if with `--json` they also fit the times above.
+
+Before a line of JSON is written, it's checked to have no line break, control character or invisible
+character, and to parse as the matchers, times, author and comment that it was made from. If it
+didn't, the program would crash and write nothing. Its exact order and spacing are only tested.
 
 ## What's only tested
 Besides what's named above: loading the alerts, the messages, history, the terminal and the exit
 codes. Generated sessions are compared with a simple model, in every preview and the silence.
 Generated completions are entered at the prompt, and compared with the alerts' labels. Every
-character is tried for whether it needs quotes, and generated pastes for what's dropped after a
-mistake. Scripts run the built program with 100,000 alerts, with input that can't be read, and on a
-real terminal that gets Ctrl-C or a paste with a mistake, or hangs up.
+character is tried for whether it needs quotes and how it's written in JSON, and generated pastes
+for what's dropped after a mistake. Generated matchers are written as JSON and loaded back. Scripts
+run the built program with 100,000 alerts or matchers, with input that can't be read, and on a real
+terminal that gets Ctrl-C or a paste with a mistake, or hangs up. Another has Python parse the JSON
+and match alerts by it, and compares that with the preview.
