@@ -65,7 +65,8 @@
 - `--author` is trimmed and checked as a comment is, so it has to be UTF-8.
 - `--start` has a capital `T`, and then `Z` or an offset with a colon. A fraction is refused, even
   `.000`, and so is a leap second.
-- An option that's given twice is refused, so that a second `--from` can't drop the first's matchers.
+- An option that's given twice is refused, so that a second `--from` can't drop the first one's
+  matchers.
 - A loaded regular expression has a backslash before each special character and no other, so
   `db\-.*` is refused. One without `(?s)` becomes a prefix like any other, so unlike the old silence
   it also matches a value with a line break after the prefix.
