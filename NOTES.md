@@ -1,9 +1,10 @@
 # Notes
 
 ## Open questions
-- With `--json`, what if a duration was fine when it was given, but by the time of the comment the
-  silence has ended, or would end after 9999? For now the comment is refused, with that reason, so
-  that no such silence is written. Ctrl-C and `done` lead back to the duration.
+- What if `undo` at the duration question leaves matchers that `done` would refuse? For now the
+  change is taken back and the duration is asked for again, as usual. But every duration is refused,
+  with the reason that `done` would give, so that rules 3 and 10 hold. Another `undo` may mend that,
+  and Ctrl-C leads back to the matchers.
 
 ## Rules that must always hold
 1. An alert that lacks a label is treated just like one whose label is empty, whatever the operator.
@@ -22,6 +23,9 @@
    that the last previewed matchers would, including any that fire later.
 9. JSON that the program wrote is one valid line, and `--from` loads it as the same matchers.
 10. Loading never skips a matcher, or lets a silence be written that would be refused if typed.
+11. After `undo`, the matchers are exactly those from before the change that it took back, in the
+    same order.
+12. A refused line never alters what `undo` will take back.
 
 ## Other rules
 - With no matchers, every alert is previewed as muted, and `done` is refused.
@@ -39,6 +43,11 @@
   matcher. But a byte order mark at the very start of the input is dropped, and a line of only
   spaces and zero-width spaces or joiners is blank.
 - An edit may replace a matcher with several, and a blank line keeps it. Repeated matchers are kept.
+- An edit is a change unless it gives just the same matcher, however that's spelled. A line that
+  repeats a matcher is a change. Ctrl-C and `done` leave what `undo` will take back as it was.
+- `undo` is the only command at the duration question, and `undo=yes` is refused there, as any
+  matcher is. In an edit `undo` is refused as a matcher with no operator, and at the comment
+  question it's the comment.
 - A duration is above zero and has a unit. A comment is one line, isn't blank and has no control
   characters. Neither has a default.
 - U+2028 and U+2029 count as line breaks in a comment, and one of only spaces and invisible
@@ -62,6 +71,8 @@
 - With `--json`, `done` names the first matcher whose name is empty, even if the matchers are also
   too broad. Whether a duration is whole seconds is judged to the nanosecond, so `1000ms` is and
   `1s1ns` isn't. Without `--start`, a clock that's set before 1970 refuses every duration.
+- With `--json`, a comment is refused, with the reason, if by then the silence has ended or would
+  end after 9999. Ctrl-C and `done` lead back to the duration.
 - `--author` is trimmed and checked as a comment is, so it has to be UTF-8.
 - `--start` has a capital `T`, and then `Z` or an offset with a colon. A fraction is refused, even
   `.000`, and so is a leap second.
