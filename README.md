@@ -14,12 +14,17 @@ The alerts are a JSON list, as Alertmanager's `/api/v2/alerts` gives: `[{"labels
 |-|-|
 | `service=billing`, `zone!=east`, `host^=db-` | add a matcher: equal, not equal, or a prefix. Put commas between several |
 | `edit 2`, `remove 2` | change or remove the second matcher |
+| `undo` | take back the last change to the matchers |
 | `done` | give a duration, such as `1h30m`, and a comment, and write the silence |
 | `show`, `help`, `quit` | preview again, list these, or leave without a silence |
 
 Tab completes label names and values by the letters typed, so `svc` finds `service`. As in a shell,
 it replaces only what's before the cursor. Up and Ctrl-R recall earlier lines, Ctrl-C backs out of a
 line or a question, and Ctrl-D leaves.
+
+A change is one line that added matchers, however many, one edit or one `remove`. Whatever left the
+matchers as they were isn't one. Each further `undo` takes back the change before, as far as the
+start of the run, and there's no redo.
 
 A missing label counts as empty, so `zone!=east` matches an alert with no zone, and `zone=""` finds
 those alerts. A name or a value needs double quotes if it has a space, any of `=!^,"\'~*{}|`, a
@@ -72,7 +77,8 @@ it, the silence starts when the comment is accepted, rounded down to the second.
 that would end the silence after the year 9999, or no later than now.
 
 `--from FILE`, with or without `--json`, starts with the matchers of one silence in that form, from
-this program or from Alertmanager. They're previewed, and then behave as if typed.
+this program or from Alertmanager. They're previewed, and then behave as if typed, except that
+`undo` can't take back the loading.
 
     curl -fsS "$ALERTMANAGER/api/v2/silence/$ID" > tmp/old.json
     tmp/silence --json --author oncall --from tmp/old.json tmp/alerts.json > tmp/silence.json

@@ -6,6 +6,7 @@ import ./syntax
 pub table Command | usage: Str | purpose: Str {
   revise          | "edit N"   | "change matcher N"
   remove          | "remove N" | "remove matcher N"
+  undo            | "undo"     | "take back the last change to the matchers"
   show            | "show"     | "preview the matchers again"
   done            | "done"     | "give a duration and a comment, and write the silence"
   help            | "help"     | "print this"

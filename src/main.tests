@@ -59,6 +59,7 @@ test "a script stops at its first mistake" with scenarios {
 test "help lists the commands, and quit leaves" with scenarios {
   with_tool(() => {
     help = commands.help().join("\n")
+    expect help.contains("\n  undo ")
     expect piped(["help", "quit", "show"]) == CommandResult {
       exit_code: 1,
       stderr: "{greeting}{help}\nsilence: no silence was written\n",
@@ -506,6 +507,7 @@ table Waiting | keys: Str {
   matcher     | "a=1\n"
   removal     | "remove 1\n"
   revision    | "edit 1\n"
+  undo        | "undo\n"
   done        | "done\n"
   duration    | "9m\n"
   comment     | "stale\n"
@@ -786,5 +788,81 @@ test "on a terminal, a silence that's already over is given another duration" wi
     press(app, "2h\r", "comment>")
     app.type_text("why\r")
     expect times_of(app) == ("2099-01-07T20:00:00Z", "2099-01-07T22:00:00Z")
+  })
+}
+
+// Pipes the lines in while billing's alerts and one of search's are firing.
+fn piped_to_four(lines: [Text], options: Str = "") -> CommandResult {
+  firing: List<Text> = [
+    `{"labels": {"service": "billing", "zone": "east", "host": "db-1"}}`,
+    `{"labels": {"service": "billing", "zone": "west", "host": "db-2"}}`,
+    `{"labels": {"service": "billing", "host": "db-3"}}`,
+    `{"labels": {"service": "search", "zone": "west", "host": "web-1"}}`,
+  ]
+
+  old_silence = `{"matchers": [{"name": "host", "value": "db-.*", "isRegex": true}, `
+    + `{"name": "zone", "value": "east", "isRegex": false, "isEqual": false}]}`
+  scenarios.write_file("alerts", "[{firing.join(", ")}]")
+  scenarios.write_file("old.json", old_silence)
+  run_command("{options} alerts", input: (lines + [""]).join("\n"))
+}
+
+test "undo takes back a pasted line, an edit or a removal, and previews the result" with scenarios {
+  (typed, matchers, total) = each(
+    (
+      "service=billing\nhost=db-1, service=billing, zone=east\nundo\nzone!=east",
+      "service=billing, zone!=east",
+      "Mutes 2 of 4",
+    ),
+    (
+      "service=billing, host^=db-, zone!=east\nremove 2\nedit 1\nservice=search, host=web-1\n"
+        + "undo\n undo ",
+      "service=billing, host^=db-, zone!=east",
+      "Mutes 2 of 4",
+    ),
+    (
+      "service=billing\nzone=west\nshow\n\nedit 1\n\nedit 2\nzone = \"west\"\nundo",
+      "service=billing",
+      "Mutes 3 of 4",
+    ),
+  )
+
+  with_tool(() => {
+    outcome = piped_to_four([typed, "done", "1h", "c"])
+    expect (outcome.exit_code, outcome.stdout) == (0, silence_text(matchers))
+    expect outcome.stderr.ends_with("{total} firing alerts.\n")
+  })
+}
+
+test "undo can be a label, and a comment" with scenarios {
+  with_tool(() => {
+    outcome = piped_to_four(["undo=yes", "undo != no", "host=db-1", "undo", "done", "1h", "undo"])
+    expect (outcome.exit_code, outcome.stdout)
+      == (0, "matchers: undo=yes, undo!=no\nduration: 1h0m0s\ncomment: undo\n")
+  })
+}
+
+test "undo brings back a loaded matcher" with scenarios {
+  options = "--json --author oncall --start 2099-01-07T21:00:00Z --from old.json"
+  expected = `{"matchers":[{"name":"host","value":"(?s)db-.*","isRegex":true,"isEqual":true},`
+    + `{"name":"zone","value":"east","isRegex":false,"isEqual":false}],`
+    + `"startsAt":"2099-01-07T21:00:00Z","endsAt":"2099-01-07T23:00:00Z",`
+    + `"createdBy":"oncall","comment":"db upgrade"}`
+  with_tool(() => {
+    outcome = piped_to_four(["remove 2", "undo", "done", "2h", "db upgrade"], options)
+    expect (outcome.exit_code, outcome.stdout) == (0, expected + "\n")
+  })
+}
+
+test "a script stops at an undo that's refused" with scenarios {
+  (options, typed, message) = each(
+    ("--from old.json", "service=billing\nundo\nundo", "line 3: there's nothing to undo"),
+    ("", "service=billing\nzone=west\nhost=db-2\nundo\nundo 2", "line 5: nothing goes after undo"),
+  )
+
+  with_tool(() => {
+    outcome = piped_to_four([typed, "done", "1h", "why"], options)
+    expect (outcome.exit_code, outcome.stdout) == (1, "")
+    expect outcome.stderr.ends_with("silence: {message}\n")
   })
 }

@@ -19,8 +19,13 @@ pub type Stage =
 // What the command line says of a silence that's for Alertmanager.
 pub data Posting { author: Comment, start: Start? }
 
+// The matchers in `start..end` took the place of those that were `removed`. Only the difference is
+// kept, since a copy of a long list for each change would soon fill the memory.
+data Change { start: Size, end: Size, removed: List<Matcher> }
+
 pub type Workbench {
   pub readonly matchers: List<Matcher>,
+  changes: List<Change>,  // What `undo` can take back, with the latest last.
   pub readonly stage: Stage,
   pub readonly posting: Posting?,
 }
@@ -42,7 +47,7 @@ pub data Refusal { message: Text }
 pub fn Workbench.new(take loaded: List<Matcher> = [], take posting: Posting? = none) -> Workbench {
   claim result.matchers == old loaded and result.stage is :adding and result.posting == old posting
 
-  Workbench { matchers: loaded, stage: :adding, posting }
+  Workbench { matchers: loaded, changes: [], stage: :adding, posting }
 }
 
 pub fn Workbench.label(self) -> Text {
@@ -71,6 +76,7 @@ pub fn Workbench.cancel(edit self) {
 spec fn is_allowed(command: Command, argument: Str, bench: Workbench) -> Bool {
   match command {
     :revise | :remove => argument.to_int() is some(number) and 1 <= number <= bench.matchers.size
+    :undo => argument == "" and not bench.changes.is_empty()
     :done => argument == "" and is_ready(bench.matchers, bench.posting)
     :show | :help | :quit => argument == ""
   }
@@ -89,6 +95,7 @@ spec fn is_carried_out(
       and argument.to_int() is some(number)
       and 1 <= number <= before.matchers.size
       and after.matchers == before.matchers.without(number - 1)
+    :undo => reply is :preview
     :show => reply is :preview and after.matchers == before.matchers
     :done => reply is :ask and after.stage is :timing
     :help => reply is :help and after.stage is :adding
@@ -190,10 +197,7 @@ pub fn Workbench.enter(edit self, line: Str, now: Moment) -> Reply {
   match @stage {
     :adding => @add_or_run(line)
     :editing(at) => {
-      if not line.is_blank() {
-        @matchers = @matchers[..at] + read_matchers(line) + @matchers[at + 1..]
-      }
-
+      if not line.is_blank() { @change(at, at + 1, read_matchers(line)) }
       @stage = :adding
       :preview
     }
@@ -216,7 +220,7 @@ fn Workbench.add_or_run(edit self, line: Str) -> Reply {
 
   if line.is_blank() { return :ask }
   if commands.split(line) is some((command, argument)) { return @run(command, argument) }
-  @matchers.append(read_matchers(line))
+  @change(@matchers.size, @matchers.size, read_matchers(line))
   :preview
 }
 
@@ -229,10 +233,15 @@ fn Workbench.run(edit self, command: Command, argument: Str) -> Reply {
       :ask
     }
     :remove => {
-      _ = @matchers.remove(@index_of(argument))
+      at = @index_of(argument)
+      @change(at, at + 1, [])
       :preview
     }
     _ if not argument.is_empty() => fail Refusal { message: "nothing goes after {command.word()}" }
+    :undo => {
+      @undo()
+      :preview
+    }
     :show => :preview
     :done => {
       if @posting is not none { check_names(@matchers) }
@@ -243,6 +252,18 @@ fn Workbench.run(edit self, command: Command, argument: Str) -> Reply {
     :help => :help
     :quit => :quit
   }
+}
+
+// Puts these matchers in place of those in `start..end`.
+fn Workbench.change(edit self, start: Size, end: Size, take added: List<Matcher>) {
+  if added == @matchers[start..end] { return }
+  @changes.push(Change { start, end: start + added.size, removed: @matchers[start..end] })
+  @matchers.replace_range(start, end, added)
+}
+
+fn Workbench.undo(edit self) {
+  change = @changes.pop() else fail Refusal { message: "there's nothing to undo" }
+  @matchers.replace_range(change.start, change.end, change.removed)
 }
 
 // The user counts matchers from 1.

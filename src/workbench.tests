@@ -73,6 +73,59 @@ test "edit and remove need the number of a matcher" {
   expect empty.enter("{command} 1", now) fails Refusal { message: "there are no matchers yet" }
 }
 
+test "undo takes back each change in turn, as far as the start of the run" {
+  lines: List<Text> = ["a=1, b=2, c=3", "remove 2", "edit 1", "d=4, e=5", "c=3", "remove 1"]
+  var bench = after(lines)
+  for expected in ["d=4, e=5, c=3, c=3", "d=4, e=5, c=3", "a=1, c=3", "a=1, b=2, c=3", ""] {
+    expect bench.enter(" undo ", now) == :preview
+    expect syntax.write(bench.matchers) == expected
+  }
+
+  expect bench.enter("undo", now) fails Refusal { message: "there's nothing to undo" }
+  expect bench == Workbench()
+}
+
+test "what leaves the matchers as they were isn't a change" {
+  lines = each<List<Text>>(
+    ["show"],
+    ["help"],
+    [" "],
+    ["done"],
+    ["done", "1h"],
+    ["edit 2"],
+    ["edit 2", ""],
+    ["edit 2", `"b" = "2"`],
+  )
+
+  var bench = after(["a=1", "b=2"] + lines)
+  bench.cancel()
+  expect bench == after(["a=1", "b=2"])
+}
+
+test "an edit that repeats its matcher, or changes only the operator, is a change" {
+  expect after(["a=1", "edit 1", each("a=1, a=1", "a^=1"), "undo"]) == after(["a=1"])
+}
+
+test "nothing goes after undo, unless it's a label" {
+  var bench = after(["a=1"])
+  expect bench.enter(each("undo 2", "undo undo"), now) fails Refusal {
+    message: "nothing goes after undo",
+  }
+
+  expect bench == after(["a=1"])
+  expect matchers_after(["undo=yes", "undo != no", "undo ^=x"]) == "undo=yes, undo!=no, undo^=x"
+}
+
+test "undo is no command in an edit, or as the comment" {
+  var editing = after(["a=1", "edit 1"]), commenting = after(["a=1", "done", "1h"])
+  expect editing.enter("undo", now) fails Refusal {
+    message: "expected =, != or ^= after the label name",
+  }
+
+  expect editing == after(["a=1", "edit 1"])
+  expect commenting.enter("undo", now) is :finish(silence) and silence.comment == "undo"
+}
+
 test "done asks for a duration and a comment" {
   var bench = after(["a=1", "done", " 1d 2h "])
   expect bench.enter(" edit 1 ", now)

@@ -65,9 +65,9 @@ pub proof fn draft_keeps(bench: Workbench, at: Size, now: Moment) {
   prove syntax.is_written(bench.draft(), [bench.matchers[at]])
 }
 
-// A matcher is only lost by `remove` or by an edit, since to lose one could mute more.
+// A matcher is only lost by `remove`, `undo` or an edit, since to lose one could mute more.
 pub proof fn nothing_else_removes(bench: Workbench, line: Str, now: Moment) {
-  require bench.stage is not :editing(_), commands.split(line) is not some((:remove, _))
+  require bench.stage is not :editing(_), commands.split(line) is not some((:remove | :undo, _))
 
   claim if step(bench, line, now) is some(next) { bench.matchers.is_prefix_of(next.bench.matchers) }
 }
