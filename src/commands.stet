@@ -1,4 +1,4 @@
-// The commands that can be typed at the matcher prompt.
+// The commands that can be typed at the matcher prompt. `undo` works at the duration question too.
 import unicode
 import ./matchers { Matcher }
 import ./syntax
@@ -6,7 +6,7 @@ import ./syntax
 pub table Command | usage: Str | purpose: Str {
   revise          | "edit N"   | "change matcher N"
   remove          | "remove N" | "remove matcher N"
-  undo            | "undo"     | "take back the last change to the matchers"
+  undo            | "undo"     | "take back the last change to the matchers, here or at duration>"
   show            | "show"     | "preview the matchers again"
   done            | "done"     | "give a duration and a comment, and write the silence"
   help            | "help"     | "print this"

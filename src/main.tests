@@ -866,3 +866,47 @@ test "a script stops at an undo that's refused" with scenarios {
     expect outcome.stderr.ends_with("silence: {message}\n")
   })
 }
+
+test "after undo at the duration question, done needn't be repeated" with scenarios {
+  typed = "host^=db-, zone!=east\nremove 2\nservice=search\ndone\nundo\nundo\n2h\ndb upgrade"
+  with_tool(() => {
+    outcome = piped_to_four([typed])
+    expect (outcome.exit_code, outcome.stdout)
+      == (0, "matchers: host^=db-, zone!=east\nduration: 2h0m0s\ncomment: db upgrade\n")
+    expect outcome.stderr.ends_with("2. zone!=east\nMutes 2 of 4 firing alerts.\n")
+  })
+}
+
+test "undo at the duration question never lets a script mute everything" with scenarios {
+  lines: List<Text> = [each("", "zone!=east"), "service=billing", "done", "undo", "1h", "why"]
+  with_tool(() => {
+    outcome = piped_to_four(lines, each("", "--json --author oncall"))
+    expect (outcome.exit_code, outcome.stdout) == (1, "")
+    expect outcome.stderr.ends_with("5: undo again or back out: {silences.too_broad_message}\n")
+  })
+}
+
+// The editor tries each line before it's entered, which mustn't take back a second change.
+test "on any terminal, each undo takes back one change, whatever was refused or given up"
+    with scenarios {
+  can_edit = each(true, false)
+  with_terminal(can_edit, app => {
+    for line in ["host^=db-", "zone!=east", "zone=west"] {
+      press(app, "{line}\r", "alerts.\nmatcher>")
+    }
+
+    for line in ["edit 1", "!"] { type_line(app, line) }
+    press_control_c(app, can_edit)
+    press(app, "undo\r", "2. zone!=east\nMutes 2 of 5 firing alerts.\nmatcher>")
+    type_line(app, "undo 2")
+    press_control_c(app, can_edit)
+    press(app, "done\r", "duration>")
+    press(app, "undo\r", "1. host^=db-\nMutes 3 of 5 firing alerts.\nduration>")
+    press(app, "undo\r", "name=value.\nduration>")
+    type_line(app, "1h")
+    expect becomes_true(1s, () => screen(app).contains("undo again or back out"))
+    press_control_c(app, can_edit)
+    for line in ["host=db-1", "done", "1h", "c"] { type_line(app, line) }
+    expect (app.wait_for_exit(1s), app.stdout()) == (0, silence_text("host=db-1"))
+  })
+}

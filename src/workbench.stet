@@ -13,7 +13,7 @@ part proofs/workbench
 pub type Stage =
   | adding              // matchers to add, or a command
   | editing(Size)       // what replaces the matcher at this index
-  | timing              // the silence's duration
+  | timing              // the silence's duration, or `undo`
   | commenting(Length)  // its comment
 
 // What the command line says of a silence that's for Alertmanager.
@@ -30,7 +30,7 @@ pub type Workbench {
   pub readonly posting: Posting?,
 }
   claim if @stage is :editing(at) { at < @matchers.size }
-  claim if @stage is :timing | :commenting(_) { is_ready(@matchers, @posting) }
+  claim if @stage is :commenting(_) { is_ready(@matchers, @posting) }
 
 // Whether these matchers can make a silence. Alertmanager rejects an empty name.
 spec fn is_ready(matchers: [Matcher], posting: Posting?) -> Bool {
@@ -124,7 +124,9 @@ pub fn Workbench.enter(edit self, line: Str, now: Moment) -> Reply {
   // The matchers never change without a preview.
   claim if succeeds and result is not :preview { @matchers == old @matchers }
   claim if succeeds and result is :finish(silence) { silence.matchers == @matchers }
-  claim if succeeds and result is :preview { @stage is :adding }
+  claim if succeeds and result is :preview {
+    @stage == if old @stage is :timing { Stage.timing } else { Stage.adding }
+  }
 
   claim if old @stage is :adding {
     if line.is_blank() {
@@ -165,8 +167,12 @@ pub fn Workbench.enter(edit self, line: Str, now: Moment) -> Reply {
   }
 
   claim if old @stage is :timing {
-    if time.parse_duration(line.trim()) is some(length)
+    if commands.split(line) is some((:undo, argument)) {
+      succeeds == is_allowed(:undo, argument, old self)
+        and if succeeds { is_carried_out(:undo, argument, old self, self, result) }
+    } else if time.parse_duration(line.trim()) is some(length)
         and length > 0s
+        and is_ready(old @matchers, @posting)
         and is_timely(@posting, length, now)
         and (@posting is none or schedule.is_whole_seconds(line.trim())) {
       succeeds and result is :ask and @stage == :commenting(length)
@@ -202,6 +208,13 @@ pub fn Workbench.enter(edit self, line: Str, now: Moment) -> Reply {
       :preview
     }
     :timing => {
+      if commands.split(line) is some((:undo, argument)) { return @run(:undo, argument) }
+
+      // An `undo` may have taken back what `done` accepted.
+      @check_ready() catch refusal {
+        fail Refusal { message: "undo again or back out: {refusal.message}" }
+      }
+
       length = read_length(line)
       if @posting is some(posting) { posting.check_length(line, length, now) }
       @stage = :commenting(length)
@@ -210,7 +223,7 @@ pub fn Workbench.enter(edit self, line: Str, now: Moment) -> Reply {
     :commenting(length) => {
       form: Form = if @posting is some(posting) { posting.form(length, now) } else { :lines }
       silence = Silence.of(@matchers, length, read_comment(line), form)
-      :finish(silence else panic("`done` refuses matchers that are too broad"))
+      :finish(silence else panic("no duration is accepted for matchers that are too broad"))
     }
   }
 }
@@ -225,7 +238,7 @@ fn Workbench.add_or_run(edit self, line: Str) -> Reply {
 }
 
 fn Workbench.run(edit self, command: Command, argument: Str) -> Reply {
-  proved require @stage is :adding
+  proved require @stage is :adding or (@stage is :timing and command is :undo)
 
   match command {
     :revise => {
@@ -244,14 +257,18 @@ fn Workbench.run(edit self, command: Command, argument: Str) -> Reply {
     }
     :show => :preview
     :done => {
-      if @posting is not none { check_names(@matchers) }
-      if silences.is_too_broad(@matchers) { fail Refusal { message: silences.too_broad_message } }
+      @check_ready()
       @stage = :timing
       :ask
     }
     :help => :help
     :quit => :quit
   }
+}
+
+fn Workbench.check_ready(self) {
+  if @posting is not none { check_names(@matchers) }
+  if silences.is_too_broad(@matchers) { fail Refusal { message: silences.too_broad_message } }
 }
 
 // Puts these matchers in place of those in `start..end`.

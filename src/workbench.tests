@@ -146,6 +146,38 @@ test "a duration needs a unit, and has to be above zero" {
   ) fails Refusal { .. }
 }
 
+test "at the duration question, undo previews and asks again" {
+  var bench = after(["a=1", "b=2", "done"])
+  expect bench.enter(" undo ", now) == :preview
+  expect bench == after(["a=1", "done"])
+}
+
+test "at the duration question, only a plain undo with a change to take back is a command" {
+  var bench = after(["a=1", "b=2", "done"]), loaded = Workbench(syntax.read("a=1"))
+  expect bench.enter("undo 2", now) fails Refusal { message: "nothing goes after undo" }
+  expect bench.enter(each("undo=yes", "remove 2", "show"), now) fails refusal
+    and refusal.message.starts_with("expected a duration")
+  expect bench == after(["a=1", "b=2", "done"])
+
+  _ = loaded.enter("done", now)
+  expect loaded.enter("undo", now) fails Refusal { message: "there's nothing to undo" }
+  expect loaded.stage == :timing
+}
+
+test "no duration is accepted while undo has left matchers that done would refuse" {
+  (slip, posting, reason) = each<(Text, Posting?, Text)>(
+    ("a!=1", none, silences.too_broad_message),
+    (`""=x`, starting_now, "matcher 1 has an empty name, which Alertmanager rejects"),
+  )
+
+  var bench = after(["a=1", "edit 1", slip, "edit 1", "b=2", "done", "undo"], posting)
+  expect bench.enter("1h", now) fails refusal
+    and refusal.message == "undo again or back out: {reason}"
+  expect bench.enter("undo", now) == :preview
+  expect bench.enter("1h", now) == :ask
+  expect bench == after(["a=1", "done", "1h"], posting)
+}
+
 test "a comment can't be blank, or add a line to the silence" {
   var bench = after(["a=1", "done", "1h"])
   expect bench.enter(each("", " ", "\u{3000}"), now) fails Refusal { .. }
