@@ -145,7 +145,7 @@ table Value | typed: Str | text: Str {
 
 data Rule { name: Name, operator: Operator, value: Value }
 data Labels { a: Value?, b: Value? }
-type Step = add(Rule) | replace(u8, Rule) | remove(u8)
+type Step = add(Rule) | replace(u8, Rule) | remove(u8) | undo
 
 fn Rule.typed(self) -> Text {
   symbol = match @operator {
@@ -214,8 +214,14 @@ fn model_preview(rules: [Rule], firing: [Labels]) -> Text {
 
 test "matches a simple model" (firing: List<Labels>, steps: List<Step>) with scenarios {
   var rules = List<Rule>(), lines: List<Text> = ["show"], shown = model_preview([], firing)
+  var earlier = List<List<Rule>>()
   for step in steps {
+    before = copy rules
     match step {
+      :undo => {
+        rules = earlier.pop() else continue
+        lines.push("undo")
+      }
       :add(rule) => {
         rules.push(rule)
         lines.push(rule.typed())
@@ -233,6 +239,7 @@ test "matches a simple model" (firing: List<Labels>, steps: List<Step>) with sce
       }
     }
 
+    if step is not :undo and rules != before { earlier.push(before) }
     shown += model_preview(rules, firing)
   }
 

@@ -240,3 +240,59 @@ test "a comment is refused if by then the duration no longer fits" {
     and refusal.message == "the silence would {reason}, so back out and give another duration"
   expect bench.enter("why", moment(later) - 1us) is :finish(_)
 }
+
+// Lines that mean something at one question or another, and are mistakes at the rest.
+table Typed | line: Str {
+  narrow    | "a=1"
+  broad     | "b!=2"
+  unnamed   | `""=3`
+  pair      | "a=1, b!=2"
+  first     | "edit 1"
+  second    | "edit 2"
+  removal   | "remove 1"
+  later     | "remove 3"
+  undo      | "undo"
+  undo_more | "undo 2"
+  mistake   | "c=3, !"
+  blank     | ""
+  show      | "show"
+  done      | "done"
+  duration  | "1h"
+}
+
+// A line of none stands for Ctrl-C. The model keeps each list of matchers whole.
+test "undo goes back through the matchers of any conversation" (
+  is_loaded: Bool,
+  is_posted: Bool,
+  conversation: List<Typed?>,
+) {
+  loaded: List<Matcher> = if is_loaded { syntax.read("d=4, b!=2") } else { [] }
+  var bench = Workbench(loaded, if is_posted { starting_now } else { none })
+  var earlier = List<List<Matcher>>()
+  for typed in conversation {
+    before = copy bench
+    is_undo = typed == :undo and bench.stage is :adding | :timing
+    if typed is some(entered) {
+      _ = bench.enter(entered.line, now) catch _ {
+        expect bench == before and (earlier.is_empty() or not is_undo)
+        continue
+      }
+    } else {
+      bench.cancel()
+    }
+
+    if is_undo {
+      expect earlier.pop() == bench.matchers and bench.stage == before.stage
+    } else if bench.matchers != before.matchers {
+      earlier.push(before.matchers)
+    }
+  }
+
+  bench.cancel()
+  for expected in reverse earlier {
+    expect bench.enter("undo", now) == :preview and bench.matchers == expected
+  }
+
+  expect bench.enter("undo", now) fails Refusal { .. }
+  expect bench.matchers == loaded
+}

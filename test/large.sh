@@ -23,3 +23,15 @@ matchers="host^=$(head -c 1000000 /dev/zero | tr '\0' .)$(seq -f ', id!=%.0f' 10
 printf '%s\ndone\n1h\nwhy\n' "$matchers" | "$PROGRAM" --json --author oncall alerts > old.json 2> err
 printf 'done\n1h\nwhy\n' | "$PROGRAM" --from old.json alerts > out 2> err
 printf 'matchers: %s\nduration: 1h0m0s\ncomment: why\n' "$matchers" | cmp - out
+
+# Changes to those loaded matchers are all taken back, and so is a long run of edits.
+printf 'remove 2\nedit 50000\na=1, b=2\n%s\nundo\nundo\ndone\nundo\n1h\nwhy\n' "$matchers" |
+  "$PROGRAM" --from old.json alerts > out 2> err
+printf 'matchers: %s\nduration: 1h0m0s\ncomment: why\n' "$matchers" | cmp - out
+
+{
+  seq 3000 | awk '{ print (NR == 1 ? "" : "edit 1\n") "id=" $1 }'
+  seq 2999 | sed 's/.*/undo/'
+  printf 'done\n1h\nwhy\n'
+} | "$PROGRAM" alerts > out 2> err
+printf 'matchers: id=1\nduration: 1h0m0s\ncomment: why\n' | cmp - out
