@@ -94,7 +94,7 @@ fn load_matchers(file: cli.File) -> List<Matcher> {
 
 // Returns none when there are no more lines.
 fn take_line(edit asker: Dialog, edit bench: Workbench, firing: [Alert]) -> Reply? {
-  claim if fails { bench.matchers == old bench.matchers }
+  claim if fails { identical(bench, old bench) }
   claim bench.posting == old bench.posting
   claim if succeeds {
     last Dialog.ask returned answer
@@ -104,7 +104,9 @@ fn take_line(edit asker: Dialog, edit bench: Workbench, firing: [Alert]) -> Repl
           and bench == next.bench
           and result == next.reply
       } else {
-        bench.matchers == old bench.matchers and result is none | some(:ask)
+        bench.matchers == old bench.matchers
+          and bench.past() == (old bench).past()
+          and result is none | some(:ask)
       }
   }
 
@@ -136,7 +138,7 @@ fn converse(firing: [Alert], loaded: [Matcher], posting: Posting?) -> Silence {
   claim before take_line(_, bench, _) {
     is_previewed(bench.matchers)
       and bench.posting == posting
-      and if take_line never called { bench.matchers == loaded }
+      and if take_line never called { bench.matchers == loaded and bench.past().size == 0 }
   }
 
   claim before preview.lines(matchers, alerts) {

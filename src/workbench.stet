@@ -29,6 +29,7 @@ pub type Workbench {
   pub readonly stage: Stage,
   pub readonly posting: Posting?,
 }
+  claim can_revert(@matchers, @changes)
   claim if @stage is :editing(at) { at < @matchers.size }
   claim if @stage is :commenting(_) { is_ready(@matchers, @posting) }
 
@@ -46,6 +47,7 @@ pub data Refusal { message: Text }
 
 pub fn Workbench.new(take loaded: List<Matcher> = [], take posting: Posting? = none) -> Workbench {
   claim result.matchers == old loaded and result.stage is :adding and result.posting == old posting
+  claim result.past().size == 0
 
   Workbench { matchers: loaded, changes: [], stage: :adding, posting }
 }
@@ -69,6 +71,7 @@ pub fn Workbench.draft(self) -> Text {
 // Gives up an edit, or the questions that follow `done`.
 pub fn Workbench.cancel(edit self) {
   claim @matchers == old @matchers and @stage is :adding and @posting == old @posting
+  claim @past() == (old self).past()
 
   @stage = :adding
 }
@@ -76,7 +79,7 @@ pub fn Workbench.cancel(edit self) {
 spec fn is_allowed(command: Command, argument: Str, bench: Workbench) -> Bool {
   match command {
     :revise | :remove => argument.to_int() is some(number) and 1 <= number <= bench.matchers.size
-    :undo => argument == "" and not bench.changes.is_empty()
+    :undo => argument == "" and bench.past().size > 0
     :done => argument == "" and is_ready(bench.matchers, bench.posting)
     :show | :help | :quit => argument == ""
   }
@@ -95,12 +98,16 @@ spec fn is_carried_out(
       and argument.to_int() is some(number)
       and 1 <= number <= before.matchers.size
       and after.matchers == before.matchers.without(number - 1)
-    :undo => reply is :preview
+    :undo => reply is :preview and before.past() == after.past() + [after.matchers]
     :show => reply is :preview and after.matchers == before.matchers
     :done => reply is :ask and after.stage is :timing
     :help => reply is :help and after.stage is :adding
     :quit => reply is :quit
   }
+}
+
+spec fn is_undo(line: Str, stage: Stage) -> Bool {
+  stage is :adding | :timing and commands.split(line) is some((:undo, _))
 }
 
 spec fn is_timely(posting: Posting?, length: Length, now: Moment) -> Bool {
@@ -126,6 +133,15 @@ pub fn Workbench.enter(edit self, line: Str, now: Moment) -> Reply {
   claim if succeeds and result is :finish(silence) { silence.matchers == @matchers }
   claim if succeeds and result is :preview {
     @stage == if old @stage is :timing { Stage.timing } else { Stage.adding }
+  }
+
+  // Every line that alters the matchers is one change, unless it's `undo`, and no other line is.
+  claim if succeeds and not is_undo(line, old @stage) {
+    if @matchers == old @matchers {
+      @past() == (old self).past()
+    } else {
+      @past() == (old self).past() + [old @matchers]
+    }
   }
 
   claim if old @stage is :adding {
@@ -203,8 +219,9 @@ pub fn Workbench.enter(edit self, line: Str, now: Moment) -> Reply {
   match @stage {
     :adding => @add_or_run(line)
     :editing(at) => {
-      if not line.is_blank() { @change(at, at + 1, read_matchers(line)) }
+      added: List<Matcher> = if line.is_blank() { [@matchers[at]] } else { read_matchers(line) }
       @stage = :adding
+      @change(at, at + 1, added)
       :preview
     }
     :timing => {
@@ -273,12 +290,16 @@ fn Workbench.check_ready(self) {
 
 // Puts these matchers in place of those in `start..end`.
 fn Workbench.change(edit self, start: Size, end: Size, take added: List<Matcher>) {
+  proved require @stage is :adding
+
   if added == @matchers[start..end] { return }
   @changes.push(Change { start, end: start + added.size, removed: @matchers[start..end] })
   @matchers.replace_range(start, end, added)
 }
 
 fn Workbench.undo(edit self) {
+  proved require @stage is :adding | :timing
+
   change = @changes.pop() else fail Refusal { message: "there's nothing to undo" }
   @matchers.replace_range(change.start, change.end, change.removed)
 }

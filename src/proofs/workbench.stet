@@ -2,6 +2,28 @@
 // `enter` leave it to `commands.split` and `syntax.read` to say what a line means.
 part of workbench
 
+// The matchers as they were before each change that's left to take back, with the latest last.
+pub spec fn Workbench.past(self) -> [[Matcher]] { versions(@matchers, @changes) }
+
+spec fn versions(matchers: [Matcher], changes: [Change]) -> [[Matcher]] {
+  claim result.size == changes.size
+
+  change = changes.last() else return []
+  before = reverted(matchers, change)
+  versions(before, changes[..changes.size - 1]) + [before]
+}
+
+spec fn reverted(matchers: [Matcher], change: Change) -> [Matcher] {
+  matchers.first_items(change.start) + change.removed + matchers[min(change.end, matchers.size)..]
+}
+
+// Whether each change in turn lies within the matchers that it would be taken back from.
+spec fn can_revert(matchers: [Matcher], changes: [Change]) -> Bool {
+  change = changes.last() else return true
+  change.start <= change.end <= matchers.size
+    and can_revert(reverted(matchers, change), changes[..changes.size - 1])
+}
+
 pub data Step { bench: Workbench, reply: Reply }
 
 // Returns none if the line is refused. A claim can't call `enter` itself, since that edits.
@@ -63,6 +85,30 @@ pub proof fn draft_keeps(bench: Workbench, at: Size, now: Moment) {
   claim previews(step(bench, bench.draft(), now), bench.matchers)
 
   prove syntax.is_written(bench.draft(), [bench.matchers[at]])
+}
+
+pub proof fn undo_goes_back(bench: Workbench, now: Moment) {
+  require bench.stage is :adding | :timing
+
+  claim if bench.past().size > 0 {
+    step(bench, "undo", now) is some(next)
+      and next.bench.past() + [next.bench.matchers] == bench.past()
+      and next.bench.stage == bench.stage
+      and next.reply is :preview
+  } else {
+    step(bench, "undo", now) is none
+  }
+}
+
+// Whatever a slip did to the matchers, one `undo` mends it, and loses none of the earlier work.
+pub proof fn no_slip_is_final(bench: Workbench, line: Str, now: Moment, later: Moment) {
+  require not is_undo(line, bench.stage)
+
+  claim if step(bench, line, now) is some(slip) and slip.bench.matchers != bench.matchers {
+    step(slip.bench, "undo", later) is some(next)
+      and next.bench.matchers == bench.matchers
+      and next.bench.past() == bench.past()
+  }
 }
 
 // A matcher is only lost by `remove`, `undo` or an edit, since to lose one could mute more.
