@@ -102,18 +102,24 @@ The proofs are about runs that don't crash or hang, and rely on the claims of St
   that aren't empty. The counts, the matchers' numbers and the two warnings are right. Sorting the
   labels, and getting the lines onto the screen, are only tested.
 - **Too broad.** `done` is refused exactly when the matchers all match an alert with no labels, or,
-  with `--json`, one has an empty name. No finished silence is that broad, whether its matchers were
-  typed or loaded. So it never mutes an alert that has none of the labels named. It may still mute
-  all that's firing, as `alertname!=""` does, with a warning.
+  with `--json`, one has an empty name. So is any duration, if `undo` has left such matchers. No
+  finished silence is that broad, whether its matchers were typed or loaded. So it never mutes an
+  alert that has none of the labels named. It may still mute all that's firing, as `alertname!=""`
+  does, with a warning.
 - **Reading back.** The text that's written for one or more matchers reads back as the same
   matchers, whatever characters they hold. Entered at the prompt, it adds those matchers, even if a
   label is named like a command. It has no line break, control character or invisible character.
   That a pipe and the line editor pass it on unchanged is only tested.
 - **Changing the matchers.** A line of matchers adds them at the end. `remove N` takes out just
   matcher N, and `edit N` replaces just that one, in its place. Both accept exactly the numbers that
-  the preview lists. Nothing else removes a matcher, and a refused line changes nothing. What a line
-  means when it has other spaces or quotes than the program would write is only tested, and so is
-  which mistakes are refused.
+  the preview lists. Nothing else but `undo` removes a matcher, and a refused line changes nothing.
+  What a line means when it has other spaces or quotes than the program would write is only tested,
+  and so is which mistakes are refused.
+- **Undo.** A run starts with no change to take back, and each other line that alters the matchers
+  is one. No other line, no refused line and no Ctrl-C alters what `undo` will take back. At the
+  matcher prompt or the duration question, `undo` gives exactly the matchers from before the last
+  change that's left, in order, previews them, and stays at that question. It's refused just when no
+  change is left. That's proved a line at a time, and whole conversations are only tested.
 - **The silence.** At most one is written, and it has the matchers that were last previewed, and the
   duration and the comment that were given. Neither a matcher nor the comment can add a line to the
   three. Besides that, only `--help` and the line editor can reach standard output. That the editor
@@ -139,7 +145,8 @@ The proofs are about runs that don't crash or hang, and rely on the claims of St
 ## What's checked as it runs
 A duration is checked to be above zero when it's entered, and a comment to be one line that has
 something besides spaces and invisible characters, and no control character, U+202D or U+202E. It's
-proved that just those that pass are accepted, if with `--json` they also fit the times above.
+proved that just those that pass are accepted, if `done` would still accept the matchers, and with
+`--json` they also fit the times above.
 
 Before a line of JSON is written, it's checked to have no line break, control character or invisible
 character, and to parse as the matchers, times, author and comment that it was made from. If it
@@ -148,6 +155,7 @@ didn't, the program would crash and write nothing. Its exact order and spacing a
 ## What's only tested
 Besides what's named above: loading the alerts, the messages, history, the terminal and the exit
 codes. Generated sessions are compared with a simple model, in every preview and the silence.
+Generated conversations, with mistakes and Ctrl-C at every question, are undone to their start.
 Generated completions are entered at the prompt, and compared with the alerts' labels. Every
 character is tried for whether it needs quotes and how it's written in JSON, and generated pastes
 for what's dropped after a mistake. Generated matchers are written as JSON and loaded back. Scripts
