@@ -115,11 +115,12 @@ The proofs are about runs that don't crash or hang, and rely on the claims of St
   the preview lists. Nothing else but `undo` removes a matcher, and a refused line changes nothing.
   What a line means when it has other spaces or quotes than the program would write is only tested,
   and so is which mistakes are refused.
-- **Undo.** A run starts with no change to take back, and each other line that alters the matchers
-  is one. No other line, no refused line and no Ctrl-C alters what `undo` will take back. At the
-  matcher prompt or the duration question, `undo` gives exactly the matchers from before the last
-  change that's left, in order, previews them, and stays at that question. It's refused just when no
-  change is left. That's proved a line at a time, and whole conversations are only tested.
+- **Undo.** A run starts with no change to take back. Besides `undo` itself, each line that alters
+  the matchers is one change. A line that doesn't, a refused line and Ctrl-C never alter what `undo`
+  will take back. At the matcher prompt or the duration question, `undo` gives exactly the matchers
+  from before the last change that's left, in order, previews them, and stays at that question. It's
+  refused just when no change is left. That's proved a line at a time, and whole conversations are
+  only tested.
 - **The silence.** At most one is written, and it has the matchers that were last previewed, and the
   duration and the comment that were given. Neither a matcher nor the comment can add a line to the
   three. Besides that, only `--help` and the line editor can reach standard output. That the editor
