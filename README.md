@@ -96,58 +96,62 @@ too much. So does having no matchers.
 ## What's proved
 The proofs are about runs that don't crash or hang, and rely on the claims of Stet's libraries.
 
+Most of them cover one line at a time, from when it reaches the program. These are only tested:
+whole conversations, reading the options and files and passing them on, and what a pipe, the
+terminal or the line editor does with a line or a key. REVIEWS.md has cases where that goes wrong: a
+very long line is cut short, a Ctrl-C ends the run, or the line editor joins a refused line to the
+next one.
+
 - **Matching.** Every operator treats a missing label exactly like an empty one.
 - **The preview.** Its muted list has just the alerts that every matcher matches, and its other list
   has the rest, both in the order that they were loaded. Each alert's line gives just its labels
-  that aren't empty. The counts, the matchers' numbers and the two warnings are right. Sorting the
+  that aren't empty. The counts, the matchers' numbers and the warnings are right. Sorting the
   labels, and getting the lines onto the screen, are only tested.
-- **Too broad.** `done` is refused exactly when the matchers all match an alert with no labels, or,
-  with `--json`, one has an empty name. So is any duration, if `undo` has left such matchers. No
-  finished silence is that broad, whether its matchers were typed or loaded. So it never mutes an
-  alert that has none of the labels named. It may still mute all that's firing, as `alertname!=""`
-  does, with a warning.
+- **Too broad.** No silence is written whose matchers all match an alert with no labels. So a
+  silence never mutes an alert that has none of the labels that it names. It may still mute all
+  that's firing, as `alertname!=""` does, with a warning. `done` is refused just when the matchers
+  are too broad, or when one has an empty name and `--json` is on. If `undo` leaves such matchers at
+  the duration question, every duration is refused.
 - **Reading back.** The text that's written for one or more matchers reads back as the same
   matchers, whatever characters they hold. Entered at the prompt, it adds those matchers, even if a
   label is named like a command. It has no line break, control character or invisible character.
-  That a pipe and the line editor pass it on unchanged is only tested.
 - **Changing the matchers.** A line of matchers adds them at the end. `remove N` takes out just
   matcher N, and `edit N` replaces just that one, in its place. Both accept exactly the numbers that
   the preview lists. Nothing else but `undo` removes a matcher, and a refused line changes nothing.
-  What a line means when it has other spaces or quotes than the program would write is only tested,
-  and so is which mistakes are refused.
-- **Undo.** A run starts with no change to take back. Besides `undo` itself, each line that alters
-  the matchers is one change. A line that doesn't, a refused line and Ctrl-C never alter what `undo`
-  will take back. At the matcher prompt or the duration question, `undo` gives exactly the matchers
-  from before the last change that's left, in order, previews them, and stays at that question. It's
-  refused just when no change is left. That's proved a line at a time, and whole conversations are
-  only tested.
+  Reading a line that's spaced or quoted differently from the program's own is only tested, and so
+  is which mistakes are refused.
+- **Undo.** `undo` gives back exactly the matchers from before the last change, in order. It
+  previews them and stays at the same question, whether that's for matchers or the duration. It's
+  refused just when no change is left, as at the start of a run. Every other line that alters the
+  matchers is one change. No other line alters what `undo` will take back, and neither does backing
+  out.
 - **The silence.** At most one is written, and it has the matchers that were last previewed, and the
-  duration and the comment that were given. Neither a matcher nor the comment can add a line to the
-  three. Besides that, only `--help` and the line editor can reach standard output. That the editor
-  puts nothing in a redirected silence is only tested.
+  duration and the comment that were given. Neither a matcher nor the comment can add a fourth line.
+  Besides the silence, only `--help` and the line editor can write to standard output. That the
+  editor puts nothing in a redirected silence is only tested.
 - **Alertmanager's matchers.** Each matcher becomes one of Alertmanager's, in order, which matches
-  just the same alerts, whatever fires later. That's by a small model of its matching, which covers
-  literal characters and a final `.*`. The written patterns are also tested with Python's regular
-  expressions, but nothing is tried on Alertmanager itself.
-- **Its times.** They're whole seconds within 1970 to 9999. The silence starts at the given start,
-  or else at the clock's second for the comment, and ends after that reading of the clock, exactly
-  the duration later. Reading `--start` and `--author` is only tested, and so is refusing a duration
-  that's off by less than a microsecond.
-- **Loading.** Each of a file's matchers becomes one here, in order, or else the file is refused. It
-  matches the same alerts, except that a pattern with no `(?s)` gains values with a line break. The
-  matchers that the program gives Alertmanager convert back to the same ones. The conversation
-  starts with those loaded, and previews them before any question. Finding the matchers in the
-  file's JSON is only tested.
+  just the same alerts, whatever fires later. The proof uses a small model of Alertmanager, which
+  knows only literal characters and a final `.*`. Nothing is tried on Alertmanager itself. That the
+  JSON holds those matchers is checked on every run, as the next section says.
+- **Times, with `--json`.** The silence starts at `--start`, or else in the second that the comment
+  is accepted. It ends exactly the duration later, and hasn't ended when the comment is accepted.
+  Both times are whole seconds from 1970 to 9999. Refusing a duration such as `1s1ns`, which is less
+  than a microsecond over a whole second, is only tested.
+- **Loading.** Each matcher that's found in a `--from` file becomes one here, in order, or else they
+  are all refused. Finding them in the JSON is only tested. Each matches the same alerts as before,
+  except that a pattern with no `(?s)` now also matches a value with a line break after the prefix.
+  The matchers that the program gives Alertmanager convert back to the same ones. A conversation
+  previews the matchers that it starts with before it asks anything.
 - **Completion.** Every candidate is a name that a firing alert has, or a value that one has for the
   label being completed, where a missing label counts as empty. It's quoted so that it reads back as
   that word. Finding the word and the label before the cursor is only tested, and so is offering all
   that fit, in the best order.
 
 ## What's checked as it runs
-A duration is checked to be above zero when it's entered, and a comment to be one line that has
-something besides spaces and invisible characters, and no control character, U+202D or U+202E. It's
-proved that just those that pass are accepted, if `done` would still accept the matchers, and with
-`--json` they also fit the times above.
+A duration has to be above zero. A comment has to be one line, with something besides spaces and
+invisible characters, and with no control character, U+202D or U+202E. Each is checked when it's
+entered, and it's proved that one that fails is refused. It's also proved that one that passes is
+accepted, unless a rule above on broad matchers, empty names or times refuses it.
 
 Before a line of JSON is written, it's checked to have no line break, control character or invisible
 character, and to parse as the matchers, times, author and comment that it was made from. If it
