@@ -1,10 +1,7 @@
 # Notes
 
 ## Open questions
-- What if `undo` at the duration question leaves matchers that `done` would refuse? For now the
-  change is taken back and the duration is asked for again, as usual. But every duration is refused,
-  with the reason that `done` would give, so that rules 3 and 10 hold. Another `undo` may mend that,
-  and Ctrl-C leads back to the matchers.
+None.
 
 ## Rules that must always hold
 1. An alert that lacks a label is treated just like one whose label is empty, whatever the operator.
