@@ -509,6 +509,22 @@ test "at a plain prompt, a paste stops at its mistake" with scenarios {
   })
 }
 
+test "in the line editor, a paste stops at its mistake, which stays to be corrected"
+    with scenarios {
+  margin = " ".repeat(9)
+  with_terminal(can_edit: true, app => {
+    press(
+      app,
+      "service=billing\rhostdb-1\rzone!=east\rdone\r1h\rwhy\r",
+      "matcher> hostdb-1\n{margin}expected =, != or ^= after the label name\n{margin}{dropped}",
+    )
+
+    press(app, "{backspace.repeat(4)}=db-1\rdone\r1\r2h\r", "1h30m or 2d\n {margin}{dropped}")
+    app.type_text("h\rc\r")
+    expect (app.wait_for_exit(1s), app.stdout()) == (0, silence_text("service=billing, host=db-1"))
+  })
+}
+
 // What may be waiting behind a mistake. Each would be accepted at some question.
 table Waiting | keys: Str {
   matcher     | "a=1\n"
