@@ -262,6 +262,7 @@ const up = "\u{1b}[A"
 const backspace = "\u{7f}"
 const control_c = "\u{3}"
 const control_d = "\u{4}"
+const control_u = "\u{15}"
 
 fn screen(app: HostProcess) -> Text {
   var pane = tui.Pane.new(100, 30, 0)
@@ -537,9 +538,11 @@ table Waiting | keys: Str {
   blank       | "\n"
   quit        | "quit\n"
   unfinished  | "x"
+  erasure     | control_u
 }
 
 test "whatever waits behind a refused line, at any question, makes no difference" (
+  can_edit: Bool,
   question: Question,
   is_text: Bool,
   waiting: List<Waiting>,
@@ -552,12 +555,21 @@ test "whatever waits behind a refused line, at any question, makes no difference
   }
 
   lead = "host=db-1\n" + question.lines.map(line => "{line}\n").join("")
-  refused: List<u8> = if is_text { copy mistake.bytes } else { [0xff] }
-  with_terminal(can_edit: false, app => {
+  refused: List<u8> = if is_text or can_edit { copy mistake.bytes } else { [0xff] }
+  with_terminal(can_edit, app => {
     app.type_bytes(concat([lead, refused, "\n", waiting.map(item => item.keys).join("")]))
     _ = tasks.sleep(1s)  // The same prompt is on the screen before the mistake is read.
-    expect screen(app).ends_with("\n{prompt}")
-    expect screen(app).ends_with("{dropped}\n{prompt}") == not waiting.is_empty()
+    if can_edit {
+      // The editor keeps the refused line, just as it was, above its messages.
+      draft = if question is :revision { "host=db-1" } else { "" }
+      expect screen(app).contains("\n{prompt} {draft}{mistake}".trim_end() + "\n")
+      expect screen(app).ends_with(dropped) == not waiting.is_empty()
+      app.type_text(control_u)
+    } else {
+      expect screen(app).ends_with("\n{prompt}")
+      expect screen(app).ends_with("{dropped}\n{prompt}") == not waiting.is_empty()
+    }
+
     app.type_text(answers)
     expect (app.wait_for_exit(1s), app.stdout()) == (0, silence_text(matchers))
   })

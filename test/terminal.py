@@ -79,6 +79,15 @@ for rest in [b"done\r1h\rwhy\r", b"done\r1h\rwhy", b"why", b"a=b\r" * 2000]:
     session.press(b"zone!=east\r", b"matcher>")
     session.expect_silence("service=billing, zone!=east")
 
+# So it does in the line editor, whether the lines come at the prompt or during a long preview.
+for rest in [b"done\r1h\rwhy\r", b"why", b"a=b\r" * 2000]:
+    for moment in [b"Would leave", b"Mutes 0 of 50,000"]:
+        session = Session("xterm")
+        session.press(b"service=billing\r", moment)
+        session.press(b"zone\r" + rest, b"dropped.")
+        session.press(b"!=east\r", b"2. zone!=east")
+        session.expect_silence("service=billing, zone!=east")
+
 # Ctrl-C would end a program that the prompts are piped to, so there it has to end this one too.
 prompts, errors = os.pipe()
 session = Session("xterm", errors)
