@@ -14,8 +14,8 @@ None.
    none of them.
 6. No matcher that's shown or written has an invisible character, except as a code, and it still
    reads back as the same matcher. A line that's being typed or recalled stays as it was typed.
-7. Lines that were already waiting behind a refused line at a plain prompt never change the matchers
-   or finish a silence.
+7. Lines that were already waiting behind a refused line never change the matchers or finish a
+   silence, at either kind of prompt.
 8. Under Alertmanager's matching, where a missing label is empty, the JSON mutes exactly the alerts
    that the last previewed matchers would, including any that fire later.
 9. JSON that the program wrote is one valid line, and `--from` loads it as the same matchers.
@@ -57,8 +57,8 @@ None.
   end the program if the input is piped, or if it's pressed outside the line editor while standard
   error is redirected.
 - A terminal that can't edit lines gets plain prompts, with no completion, history or text to edit.
-  What's dropped after a mistake there includes a line with no Enter yet, a Ctrl-D, and a Ctrl-C
-  that comes during the pause. The refusal is shown once the dropping is over.
+- What's dropped after a mistake includes a line with no Enter yet, a Ctrl-D, and a Ctrl-C that
+  comes during the pause. The refusal is shown once the dropping is over.
 - An alerts file is refused if an alert has no `labels`, a value that isn't a string, or the same
   label twice. A null counts as wrong, and not as empty. The message says where and why, and counts
   the alerts from 0, as in `"[0].labels": is null`.

@@ -34,10 +34,11 @@ backtick, a curly quote (U+2018 to U+201F) or an invisible character, which is o
 calls default ignorable. Inside them, the escapes are `\"`, `\\` and codes such as `\u000a` or
 `\U0001f525`. An invisible character is shown and written as a code, as in `zone="east\u200b"`.
 
-A terminal that can't edit lines gets plain prompts. When one refuses a line, it drops whatever has
-been typed or pasted after that line, says so, and asks again. It drops only what arrives before a
-pause of 50 ms. A line that arrives after that is taken as usual, so over a slow link the rest of a
-paste can still run.
+A terminal that can't edit lines gets plain prompts. When either kind of prompt refuses a line, it
+drops whatever has been typed or pasted after that line, and says so. The line editor keeps the
+refused line, to be corrected, and a plain prompt asks again. Only what arrives before a pause of
+50 ms is dropped. What arrives after that is taken as usual, so over a slow link the rest of a paste
+can still run, or be added to the refused line.
 
 Lines can be piped in too:
 
@@ -99,8 +100,7 @@ The proofs are about runs that don't crash or hang, and rely on the claims of St
 Most of them cover one line at a time, from when it reaches the program. These are only tested:
 whole conversations, reading the options and files and passing them on, and what a pipe, the
 terminal or the line editor does with a line or a key. REVIEWS.md has cases where that goes wrong: a
-very long line is cut short, a Ctrl-C ends the run, or the line editor joins a refused line to the
-next one.
+very long line is cut short, or a Ctrl-C ends the run.
 
 - **Matching.** Every operator treats a missing label exactly like an empty one.
 - **The preview.** Its muted list has just the alerts that every matcher matches, and its other list

@@ -10,7 +10,7 @@ import extra/term_ui as ui
 import extra/tui
 import ./alerts { Alert }
 import ./completion
-import ./workbench { Workbench }
+import ./workbench { Refusal, Workbench }
 
 pub type Answer = line(Text) | not_text | canceled | ended
 
@@ -91,9 +91,21 @@ pub fn Dialog.drop_waiting(edit self) -> Bool {
 
   // In its normal mode, a terminal holds back a line with no Enter, which would begin the next one.
   mode = set_input_mode(:raw)
-  while drop_piece() { has_dropped = true }
+  if drop_until_pause() { has_dropped = true }
   _ = set_input_mode(mode)
   has_dropped
+}
+
+// Returns whether there was anything to drop.
+fn drop_until_pause() -> Bool {
+  var has_dropped = false
+  while drop_piece() { has_dropped = true }
+  has_dropped
+}
+
+pub fn refusal_lines(refusal: Refusal, has_dropped: Bool) -> List<Text> {
+  if not has_dropped { return [refusal.message] }
+  [refusal.message, "What was typed or pasted after that line was dropped."]
 }
 
 // Returns the mode that it replaced.
@@ -142,8 +154,14 @@ fn complete(bench: Workbench, firing: [Alert], before: Str) -> ui.Completions {
 }
 
 // Tries the line on a copy, so that one with a mistake stays in the editor to be corrected.
+// What's waiting behind a mistake is dropped, or the editor would add it to the line.
 fn validate(take trial: Workbench, line: Str) -> ui.Validation {
-  _ = trial.enter(line, Clock.now()) catch refusal { return :invalid(refusal.message) }
+  _ = trial.enter(line, Clock.now()) catch refusal {
+    // If the terminal has failed, the editor's next read ends the question.
+    has_dropped = drop_until_pause() catch _ { false }
+    return :invalid(refusal_lines(refusal, has_dropped).join("\n"))
+  }
+
   :valid
 }
 

@@ -197,10 +197,7 @@ fn report_refusal(edit asker: Dialog, line_number: Int, refusal: Refusal) {
     fail Failure.read_failed("the terminal failed: {e}")
   }
 
-  dialog.show([refusal.message])
-  if has_dropped {
-    dialog.show(["What was typed or pasted after that line was dropped."])
-  }
+  dialog.show(dialog.refusal_lines(refusal, has_dropped))
 }
 
 fn run(options: Options, posting: Posting?) {
