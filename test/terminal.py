@@ -1,6 +1,6 @@
 #!/usr/bin/env python3
 # Tries a real terminal, which can hang up, and where Ctrl-C is a signal outside the line editor.
-import json, os, pty, signal, time
+import json, os, pty, re, signal, time
 
 signal.alarm(100)  # Fails the test if the program hangs.
 
@@ -14,18 +14,21 @@ class Session:
             if errors is not None:
                 os.dup2(errors, 2)
             os.execve(os.environ["PROGRAM"], ["silence", "alerts"], {"TERM": term})
-        self.unread = b""
+        self.unread = bytearray()
         if errors is None:
             self.press(b"", b"matcher>")
 
-    # Types the keys, and reads the screen up to the text.
-    def press(self, keys, text):
+    # Types the keys, and reads the screen up to the first of the texts. Returns what it read.
+    def press(self, keys, *texts):
         os.write(self.terminal, keys)
-        while text not in self.unread:
+        pattern, start = re.compile(b"|".join(map(re.escape, texts))), 0
+        while not (found := pattern.search(self.unread, start)):
             piece = self.read()
-            assert piece, f"ended with {self.exit_code()} before it showed {text}"
-            self.unread = self.unread[-len(text):] + piece
-        self.unread = self.unread.split(text, 1)[1]
+            assert piece, f"ended with {self.exit_code()} before it showed {texts}"
+            start = max(0, len(self.unread) - max(map(len, texts)))
+            self.unread += piece
+        shown, self.unread = self.unread[:found.end()], self.unread[found.end():]
+        return shown
 
     def read(self):
         try:
@@ -87,6 +90,17 @@ for rest in [b"done\r1h\rwhy\r", b"why", b"a=b\r" * 2000]:
         session.press(b"zone\r" + rest, b"dropped.")
         session.press(b"!=east\r", b"2. zone!=east")
         session.expect_silence("service=billing, zone!=east")
+
+# Outside the line editor, a terminal keeps only the start of a long line.
+TOO_LONG = b"over 4,000 bytes"
+spared = ", ".join(f"host!=db-{i:04}" for i in range(300))
+for term, moment in [("dumb", b"matcher>"), ("xterm", b"Would leave")]:
+    session = Session(term)
+    session.press(b"host^=db-\r", moment)
+    paste = f"service=billing, {spared}, zone!=east\r".encode()
+    assert session.press(paste, TOO_LONG, b"2. service=billing").endswith(TOO_LONG), term
+    session.press(b"", b"matcher>")
+    session.expect_silence("host^=db-")
 
 # Ctrl-C would end a program that the prompts are piped to, so there it has to end this one too.
 prompts, errors = os.pipe()
