@@ -1,6 +1,6 @@
 #!/usr/bin/env python3
 # Tries a real terminal, which can hang up, and where Ctrl-C is a signal outside the line editor.
-import json, os, pty, re, signal, time
+import itertools, json, os, pty, re, signal, time
 
 signal.alarm(100)  # Fails the test if the program hangs.
 
@@ -30,6 +30,13 @@ class Session:
         shown, self.unread = self.unread[:found.end()], self.unread[found.end():]
         return shown
 
+    # Types the keys, and reads the screen until it shows the text or the program ends.
+    def shows_before_end(self, keys, text):
+        os.write(self.terminal, keys)
+        while text not in self.unread and (piece := self.read()):
+            self.unread += piece
+        return text in self.unread
+
     def read(self):
         try:
             return os.read(self.terminal, 4096)
@@ -49,9 +56,13 @@ class Session:
         assert open("out").read() == f"matchers: {matchers}\nduration: 1h0m0s\ncomment: why\n"
 
 
+def write_alerts(count):
+    with open("alerts", "w") as file:
+        json.dump([{"labels": {"host": f"db-{i}"}} for i in range(count)], file)
+
+
 # This preview is more than a terminal buffers, so it's still being printed at the Ctrl-C.
-with open("alerts", "w") as file:
-    json.dump([{"labels": {"host": f"db-{i}"}} for i in range(50_000)], file)
+write_alerts(50_000)
 
 for term in ["xterm", "dumb"]:
     session = Session(term)
@@ -101,6 +112,49 @@ for term, moment in [("dumb", b"matcher>"), ("xterm", b"Would leave")]:
     assert session.press(paste, TOO_LONG, b"2. service=billing").endswith(TOO_LONG), term
     session.press(b"", b"matcher>")
     session.expect_silence("host^=db-")
+
+# However a line comes, the silence has all of it, or there's no silence. It's only refused if it's
+# over the limit, and didn't come at the line editor's prompt.
+write_alerts(5_000)
+for term, is_comment, way, size in itertools.product(
+    ["xterm", "dumb"],
+    [False, True],
+    ["at its prompt", "in one paste", "in a preview", "entered later", "with erasures"],
+    [4000, 4001, 4096, 4200],
+):
+    case = term, is_comment, way, size
+    # The editor redraws at each key, so it's faster with a few large characters.
+    line = ("note!=" + "\U0001d465" * 990).encode().ljust(size - 1, b"x") + b"y"
+    if is_comment:
+        before, prompt, after = b"host^=db-\rdone\r1h\r", b"comment>", b"\r"
+        expected = b"matchers: host^=db-\nduration: 1h0m0s\ncomment: %s\n" % line
+    else:
+        before, prompt, after = b"host^=db-\r", b"matcher>", b"\rdone\r1h\rwhy\r"
+        expected = b"matchers: host^=db-, %s\nduration: 1h0m0s\ncomment: why\n" % line
+
+    session = Session(term)
+    if way == "in one paste":
+        line = before + line
+    else:
+        session.press(before, b"Would leave")
+    if way == "at its prompt":
+        session.press(b"", prompt)
+    elif way == "with erasures":
+        line += b"z" * 50 + b"\x7f" * 50
+    elif way == "entered later":
+        assert session.shows_before_end(line, prompt), case
+        line = b""
+
+    if TOO_LONG not in session.unread and not session.shows_before_end(line + after, TOO_LONG):
+        assert (session.exit_code(), open("out", "rb").read()) == (0, expected), case
+        continue
+
+    assert size > 4000 or way == "with erasures", case
+    assert term == "dumb" or way not in ["at its prompt", "in one paste"], case
+    session.press(b"", TOO_LONG)
+    session.press(b"", prompt)
+    os.write(session.terminal, b"\x04")
+    assert (session.exit_code(), open("out").read()) == (1, ""), case
 
 # Ctrl-C would end a program that the prompts are piped to, so there it has to end this one too.
 prompts, errors = os.pipe()
