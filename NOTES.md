@@ -23,6 +23,9 @@ None.
 11. After `undo`, the matchers are exactly those from before the change that it took back, in the
     same order.
 12. A refused line never alters what `undo` will take back.
+13. No line is acted on unless I entered it and it arrived whole. The known exceptions are the
+    limits that README.md gives, and a byte that isn't UTF-8, which the line editor drops or
+    replaces.
 
 ## Other rules
 - With no matchers, every alert is previewed as muted, and `done` is refused.
@@ -59,6 +62,8 @@ None.
 - A terminal that can't edit lines gets plain prompts, with no completion, history or text to edit.
 - What's dropped after a mistake includes a line with no Enter yet, a Ctrl-D, and a Ctrl-C that
   comes during the pause. The refusal is shown once the dropping is over.
+- A line that's refused as too long isn't kept in the editor, and what's behind it is dropped. One
+  that came during a preview is refused even if it has no Enter yet.
 - An alerts file is refused if an alert has no `labels`, a value that isn't a string, or the same
   label twice. A null counts as wrong, and not as empty. The message says where and why, and counts
   the alerts from 0, as in `"[0].labels": is null`.

@@ -40,6 +40,11 @@ refused line, to be corrected, and a plain prompt asks again. Only what arrives 
 50 ms is dropped. What arrives after that is taken as usual, so over a slow link the rest of a paste
 can still run, or be added to the refused line.
 
+A terminal may cut a long line, so one of over 4,000 bytes is refused at a plain prompt. So is one
+that comes while the line editor isn't asking, as during a long preview. Split it, pipe it in, or
+paste it at the editor's prompt, where there's no limit. The limit suits Linux, which keeps 4,095
+bytes. A cut goes unnoticed if enough is then erased to bring the line under the limit.
+
 Lines can be piped in too:
 
     printf '%s\n' 'host^=db-, zone!=east' done 2h 'db upgrade' | tmp/silence examples/alerts.json
@@ -100,7 +105,7 @@ The proofs are about runs that don't crash or hang, and rely on the claims of St
 Most of them cover one line at a time, from when it reaches the program. These are only tested:
 whole conversations, reading the options and files and passing them on, and what a pipe, the
 terminal or the line editor does with a line or a key. REVIEWS.md has cases where that goes wrong: a
-very long line is cut short, or a Ctrl-C ends the run.
+Ctrl-C ends the run, or the line editor drops a byte that isn't UTF-8.
 
 - **Matching.** Every operator treats a missing label exactly like an empty one.
 - **The preview.** Its muted list has just the alerts that every matcher matches, and its other list

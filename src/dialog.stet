@@ -10,20 +10,23 @@ import extra/term_ui as ui
 import extra/tui
 import ./alerts { Alert }
 import ./completion
+import ./waiting
 import ./workbench { Refusal, Workbench }
 
-pub type Answer = line(Text) | not_text | canceled | ended
+pub type Answer = line(Text) | not_text | too_long | canceled | ended
 
 pub unique type Dialog {
   pub readonly is_interactive: Bool,
+  interrupts: read sockets.SignalQueue,  // Each Ctrl-C that's pressed outside the line editor.
   reader: io.Reader,
   matcher_input: prompt.Input,
   typed_ahead: Answer? = none,  // What came so soon after a Ctrl-C that it was read along with it.
 }
 
-pub fn Dialog.new() -> Dialog {
+pub fn Dialog.new(interrupts: sockets.SignalQueue) -> Dialog {
   Dialog {
     is_interactive: Terminal.is_terminal(:input),
+    interrupts,
     reader: io.stdin(),
     matcher_input: prompt.Input.new("", []),
   }
@@ -36,26 +39,28 @@ fn survives_control_c() -> Bool {
 }
 
 // Runs a conversation, so that a Ctrl-C between its questions, as in a long preview, can't end it.
-pub fn uninterrupted<R, E>(converse: fn() -> R fails E) -> R {
-  if survives_control_c() { sockets.ignore_signals([:int], converse) } else { converse() }
+pub fn uninterrupted<R: Owned, E>(converse: fn(sockets.SignalQueue) -> R fails E) -> R {
+  sockets.receive_signals(if survives_control_c() { [:int] } else { [] }, converse)
 }
 
 pub fn Dialog.ask(edit self, bench: Workbench, firing: [Alert]) -> Answer {
   if not @is_interactive { return @read_plain_line() }
+
+  // At a Ctrl-C, the terminal discards what was typed before it.
+  while @interrupts.next(wait: 0s) is not none { waiting.forget() }
   @ask_with_editor(bench, firing) catch terminal.NoTerminal(_) { @ask_plainly(bench.label()) }
 }
 
 // Without the editor, Ctrl-C arrives as a signal.
 fn Dialog.ask_plainly(edit self, label: Str) -> Answer {
-  sockets.receive_signals(if survives_control_c() { [:int] } else { [] }, interrupts => {
-    _ = Stderr.write(label.bytes)
-    @typed_ahead.take() else @read_until_control_c(interrupts)
-  })
+  _ = Stderr.write(label.bytes)
+  @typed_ahead.take() else @read_until_control_c()
 }
 
 type Reading = answered(Answer) | failed(io.Error)
 
-fn Dialog.read_until_control_c(edit self, interrupts: sockets.SignalQueue) -> Answer {
+fn Dialog.read_until_control_c(edit self) -> Answer {
+  interrupts = @interrupts
   (reading, signal) = tasks.race(
     () => Reading.answered(@read_plain_line()) catch e { Reading.failed(e) },
     () => interrupts.next(),
@@ -77,11 +82,9 @@ fn Dialog.read_until_control_c(edit self, interrupts: sockets.SignalQueue) -> An
 
 fn Dialog.read_plain_line(edit self) -> Answer {
   bytes = @reader.read_line() else return :ended
+  if @is_interactive and bytes.size > waiting.max_line_bytes { return :too_long }
   :line(bytes.utf8() else return :not_text)
 }
-
-// A long paste reaches the program in pieces. A pause this long is taken as its end.
-const paste_pause = 50ms
 
 // Drops all that has been typed on the terminal and not yet taken as an answer. Returns whether
 // there was any.
@@ -91,15 +94,8 @@ pub fn Dialog.drop_waiting(edit self) -> Bool {
 
   // In its normal mode, a terminal holds back a line with no Enter, which would begin the next one.
   mode = set_input_mode(:raw)
-  if drop_until_pause() { has_dropped = true }
+  if waiting.drop() { has_dropped = true }
   _ = set_input_mode(mode)
-  has_dropped
-}
-
-// Returns whether there was anything to drop.
-fn drop_until_pause() -> Bool {
-  var has_dropped = false
-  while drop_piece() { has_dropped = true }
   has_dropped
 }
 
@@ -116,33 +112,28 @@ fn set_input_mode(mode: unix.InputMode) -> unix.InputMode {
   }
 }
 
-// Returns false if nothing came in time.
-fn drop_piece() -> Bool {
-  // The last side starts first, so even a busy machine can't end the pause before the read is
-  // tried.
-  (_, reading) = tasks.race(() => tasks.sleep(paste_pause), () => Stdin.read(4096))
-  if reading is :failed(e) { fail e }
-  reading is :ok(_)
-}
-
 fn Dialog.ask_with_editor(edit self, bench: Workbench, firing: [Alert]) -> Answer {
   // Durations and comments are kept out of the matchers' history.
   var other_input = prompt.Input.new("", [])
   edit input = if bench.takes_matchers() { @matcher_input } else { other_input }
   input.label = [tui.Run { text: bench.label(), style: tui.Style { bold: true } }]
   input.set_text(bench.draft())
-  typed = terminal.prompt(screen => with screen_io.ScreenIo = screen {
-    input.read(
-      complete: before => complete(bench, firing, before),
-      validate: (before, after) => validate(bench, before + after),
-    )
-  })
+  terminal.prompt(screen => {
+    with screen_io.ScreenIo = screen { screen_io.ScreenIo.hold() }
+    if not waiting.check() { return Answer.too_long }
+    typed = with Stdin = waiting.Replay {}, screen_io.ScreenIo = screen {
+      input.read(
+        complete: before => complete(bench, firing, before),
+        validate: (before, after) => validate(bench, before + after),
+      )
+    }
 
-  match typed {
-    :text(line) => :line(line)
-    :interrupted => :canceled
-    :eof => :ended
-  }
+    match typed {
+      :text(line) => :line(line)
+      :interrupted => :canceled
+      :eof => :ended
+    }
+  })
 }
 
 fn complete(bench: Workbench, firing: [Alert], before: Str) -> ui.Completions {
@@ -154,12 +145,19 @@ fn complete(bench: Workbench, firing: [Alert], before: Str) -> ui.Completions {
 }
 
 // Tries the line on a copy, so that one with a mistake stays in the editor to be corrected.
-// What's waiting behind a mistake is dropped, or the editor would add it to the line.
+// What's waiting behind a mistake is dropped, or the editor would add it to the line. If the
+// terminal fails meanwhile, its next read says so.
 fn validate(take trial: Workbench, line: Str) -> ui.Validation {
-  _ = trial.enter(line, Clock.now()) catch refusal {
-    // If the terminal has failed, the editor's next read ends the question.
-    has_dropped = drop_until_pause() catch _ { false }
+  reply = trial.enter(line, Clock.now()) catch refusal {
+    has_dropped = waiting.drop() catch _ { false }
     return :invalid(refusal_lines(refusal, has_dropped).join("\n"))
+  }
+
+  // What follows the conversation's last line is left for the shell.
+  if not reply.is_last() {
+    waiting.read_ahead(next => {
+      (not trial.enter(trial.draft() + next, Clock.now()).is_last()) catch _ { false }
+    }) catch _ {}
   }
 
   :valid

@@ -5,6 +5,7 @@
 import cli
 import io
 import screen_io
+import sockets
 import system
 import terminal
 import ./alertmanager
@@ -15,6 +16,7 @@ import ./matchers { Matcher }
 import ./preview
 import ./schedule
 import ./silences { Comment, Silence }
+import ./waiting
 import ./workbench { Posting, Refusal, Reply, Workbench }
 
 // Standard output gets one silence at most, and it's the one that the conversation ended with.
@@ -92,6 +94,9 @@ fn load_matchers(file: cli.File) -> List<Matcher> {
   alertmanager.read(contents) catch e { fail Failure.read_failed(e.message) }
 }
 
+const too_long_message: Text = "that line is over {waiting.max_line_bytes.with_commas()} bytes, "
+  + "so the terminal may have cut it: use shorter ones"
+
 // Returns none when there are no more lines.
 fn take_line(edit asker: Dialog, edit bench: Workbench, firing: [Alert]) -> Reply? {
   claim if fails { identical(bench, old bench) }
@@ -113,6 +118,7 @@ fn take_line(edit asker: Dialog, edit bench: Workbench, firing: [Alert]) -> Repl
   match asker.ask(bench, firing) {
     :line(line) => bench.enter(line, Clock.now())
     :not_text => fail Refusal { message: "the line isn't UTF-8" }
+    :too_long => fail Refusal { message: too_long_message }
     :canceled => {
       bench.cancel()
       :ask
@@ -127,7 +133,12 @@ spec fn is_previewed(matchers: [Matcher]) -> Bool {
     or (last preview.lines(previewed, _) returned _ and previewed == matchers)
 }
 
-fn converse(firing: [Alert], loaded: [Matcher], posting: Posting?) -> Silence {
+fn converse(
+  firing: [Alert],
+  loaded: [Matcher],
+  posting: Posting?,
+  interrupts: sockets.SignalQueue,
+) -> Silence {
   // The silence has the matchers that were last previewed, and each preview is shown.
   claim if succeeds {
     last preview.lines(previewed, _) returned _ and previewed == result.matchers
@@ -156,7 +167,7 @@ fn converse(firing: [Alert], loaded: [Matcher], posting: Posting?) -> Silence {
 
   claim after preview.lines returned lines { dialog.show(lines) called }
 
-  var asker = Dialog(), bench = Workbench(loaded, posting), line_number = 0
+  var asker = Dialog(interrupts), bench = Workbench(loaded, posting), line_number = 0
   count = firing.size.with_noun("firing alert", "firing alerts")
   dialog.show(["Loaded {count}. Type a matcher such as service=billing, or help."])
   if not loaded.is_empty() { dialog.show(preview.lines(bench.matchers, firing)) }
@@ -186,7 +197,7 @@ fn converse(firing: [Alert], loaded: [Matcher], posting: Posting?) -> Silence {
 }
 
 // A script can't correct its mistake, and to go on without one of its matchers would mute too much.
-// Nor may the rest of a paste go on. The line editor keeps a mistake, so this is a plain prompt.
+// Nor may the rest of a paste go on. The line editor reports most mistakes itself, and keeps them.
 fn report_refusal(edit asker: Dialog, line_number: Int, refusal: Refusal) {
   if not asker.is_interactive {
     fail Failure.abandoned("line {line_number}: {refusal.message}")
@@ -203,7 +214,7 @@ fn report_refusal(edit asker: Dialog, line_number: Int, refusal: Refusal) {
 fn run(options: Options, posting: Posting?) {
   firing = load_alerts(options.alerts)
   loaded: List<Matcher> = if options.from is some(file) { load_matchers(file) } else { [] }
-  silence = dialog.uninterrupted(() => converse(firing, loaded, posting))
+  silence = dialog.uninterrupted(interrupts => converse(firing, loaded, posting, interrupts))
   io.write_stdout(silence.written()) catch e {
     dialog.show([silence.written().trim_end()])  // So that the work isn't lost.
     fail Failure.write_failed("the silence above wasn't written: {e.text()}")

@@ -575,6 +575,25 @@ test "whatever waits behind a refused line, at any question, makes no difference
   })
 }
 
+test "at a plain prompt, a line of over 4,000 bytes is refused" with scenarios {
+  longest = "a=" + "é".repeat(1999)
+  with_terminal(can_edit: false, app => {
+    press(app, "{longest}x\ndone\n", "may have cut it: use shorter ones\n{dropped}\nmatcher>")
+    app.type_text("{longest}\ndone\n1h\nc\n")
+    expect (app.wait_for_exit(1s), app.stdout()) == (0, silence_text(longest))
+  })
+}
+
+test "a long line that's piped in is taken whole" with scenarios {
+  spared = List.filled_by(300, n => "host!=db-{n.zero_pad(4)}").join(", ")
+  line = "service=billing, {spared}, zone!=east"
+  with_tool(() => {
+    outcome = piped_to_four([line, "done", "1h", "c"])
+    expect (outcome.exit_code, outcome.stdout) == (0, silence_text(line))
+    expect outcome.stderr.contains("Mutes 2 of 4")
+  })
+}
+
 test "a comment that hides what it says is refused" with scenarios {
   (comment, message) = each(
     ("\u{200f} \u{200b}", "say why, in one line of plain text"),

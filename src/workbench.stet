@@ -42,6 +42,8 @@ spec fn is_ready(matchers: [Matcher], posting: Posting?) -> Bool {
 // What the caller should do after a line.
 pub type Reply = ask | preview | help | quit | finish(Silence)
 
+pub fn Reply.is_last(self) -> Bool { self is :quit | :finish(_) }
+
 // Why a line wasn't accepted.
 pub data Refusal { message: Text }
 

@@ -2,17 +2,18 @@
 # Tries a real terminal, which can hang up, and where Ctrl-C is a signal outside the line editor.
 import itertools, json, os, pty, re, signal, time
 
-signal.alarm(100)  # Fails the test if the program hangs.
-
 
 class Session:
-    def __init__(self, term, errors=None):
+    def __init__(self, term, errors=None, script=None):
+        signal.alarm(60)  # Fails the test if the program hangs.
         self.pid, self.terminal = pty.fork()
         if self.pid == 0:
             signal.signal(signal.SIGINT, signal.SIG_DFL)
             os.dup2(os.open("out", os.O_WRONLY | os.O_CREAT | os.O_TRUNC), 1)
             if errors is not None:
                 os.dup2(errors, 2)
+            if script is not None:
+                os.execve("/bin/sh", ["sh", "-c", script], {**os.environ, "TERM": term})
             os.execve(os.environ["PROGRAM"], ["silence", "alerts"], {"TERM": term})
         self.unread = bytearray()
         if errors is None:
@@ -124,7 +125,7 @@ for term, is_comment, way, size in itertools.product(
 ):
     case = term, is_comment, way, size
     # The editor redraws at each key, so it's faster with a few large characters.
-    line = ("note!=" + "\U0001d465" * 990).encode().ljust(size - 1, b"x") + b"y"
+    line = ("note!=" + "\U0001d465" * (size // 4 - 2)).encode().ljust(size - 1, b"x") + b"y"
     if is_comment:
         before, prompt, after = b"host^=db-\rdone\r1h\r", b"comment>", b"\r"
         expected = b"matchers: host^=db-\nduration: 1h0m0s\ncomment: %s\n" % line
@@ -155,6 +156,16 @@ for term, is_comment, way, size in itertools.product(
     session.press(b"", prompt)
     os.write(session.terminal, b"\x04")
     assert (session.exit_code(), open("out").read()) == (1, ""), case
+
+# The editor reads a paste ahead, but Ctrl-C still discards it, and the shell gets what's left over.
+session = Session("xterm")
+session.press(b"host^=db-\rdone\r1h\rstale\r", b"Would leave")
+session.press(b"\x03", b"matcher>")
+session.expect_silence("host^=db-")
+for paste in [b"a=1\rdone\r1h\rwhy\r", b"a=1\rquit\r"]:
+    session = Session("xterm", script='"$PROGRAM" alerts; head -c 4 > next')
+    os.write(session.terminal, paste + b"post\r")
+    assert (session.exit_code(), open("next").read()) == (0, "post")
 
 # Ctrl-C would end a program that the prompts are piped to, so there it has to end this one too.
 prompts, errors = os.pipe()
