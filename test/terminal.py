@@ -84,6 +84,12 @@ time.sleep(0.2)  # For the program to read what Ctrl-D sent.
 session.press(b"\x03", b"matcher>")
 session.expect_silence("host=db-1, zone!=east")
 
+# The first Ctrl-D sends what's been typed, with no Enter, and the second ends the input.
+session = Session("dumb")
+session.press(b"host=db-1\rdone\r1h\r", b"comment>")
+os.write(session.terminal, b"db up\x04\x04")
+assert (session.exit_code(), open("out").read()) == (1, "")
+
 # A mistake drops the rest of a paste, even a last line with no Enter, which the terminal holds back,
 # and even if it's more than the terminal buffers.
 for rest in [b"done\r1h\rwhy\r", b"done\r1h\rwhy", b"why", b"a=b\r" * 2000]:
