@@ -575,6 +575,26 @@ test "whatever waits behind a refused line, at any question, makes no difference
   })
 }
 
+test "on any terminal, input that ends in mid-line doesn't enter that line" (
+  can_edit: Bool,
+  question: Question,
+  answer: Waiting,
+) with scenarios {
+  lead = "host=db-1\n" + question.lines.map(line => "{line}\n").join("")
+  with_terminal(can_edit, app => {
+    app.type_text(lead + answer.keys.trim_end())
+    _ = tasks.sleep(1s)
+    size = app.terminal_output().size
+    app.close_input()
+    expect (app.wait_for_exit(1s), app.stdout()) == (1, "")
+
+    // There's no preview, refusal or further question.
+    ending = app.terminal_output()[size..]
+    expect ending.count("> ") <= if can_edit { 1 } else { 0 }  // The editor reprints its line.
+    expect not ending.contains("Mutes") and ending.contains("no silence was written")
+  })
+}
+
 test "at a plain prompt, a line of over 4,000 bytes is refused" with scenarios {
   longest = "a=" + "é".repeat(1999)
   with_terminal(can_edit: false, app => {
