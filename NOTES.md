@@ -26,6 +26,7 @@ None.
 13. No line is acted on unless I entered it and it arrived whole. The known exceptions are the
     limits that README.md gives, and a byte that isn't UTF-8, which the line editor drops or
     replaces.
+14. Leaving never writes a silence.
 
 ## Other rules
 - With no matchers, every alert is previewed as muted, and `done` is refused.
@@ -60,6 +61,7 @@ None.
   end the program if the input is piped, or if it's pressed outside the line editor while standard
   error is redirected.
 - A terminal that can't edit lines gets plain prompts, with no completion, history or text to edit.
+  In mid-line there, it takes a second Ctrl-D to leave.
 - What's dropped after a mistake includes a line with no Enter yet, a Ctrl-D, and a Ctrl-C that
   comes during the pause. The refusal is shown once the dropping is over.
 - A line that's refused as too long isn't kept in the editor, and what's behind it is dropped. One

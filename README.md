@@ -20,7 +20,7 @@ The alerts are a JSON list, as Alertmanager's `/api/v2/alerts` gives: `[{"labels
 
 Tab completes label names and values by the letters typed, so `svc` finds `service`. As in a shell,
 it replaces only what's before the cursor. Up and Ctrl-R recall earlier lines, Ctrl-C backs out of a
-line or a question, and Ctrl-D leaves.
+line or a question, and Ctrl-D leaves from an empty line. Only Enter enters a line.
 
 A change is one line that added matchers, however many, one edit or one `remove`. Whatever left the
 matchers as they were isn't one. Each further `undo` takes back the change before, as far as the
@@ -45,7 +45,7 @@ that comes while the line editor isn't asking, as during a long preview. Split i
 paste it at the editor's prompt, where there's no limit. The limit suits Linux, which keeps 4,095
 bytes. A cut goes unnoticed if enough is then erased to bring the line under the limit.
 
-Lines can be piped in too:
+Lines can be piped in too, and the last one needs no line break:
 
     printf '%s\n' 'host^=db-, zone!=east' done 2h 'db upgrade' | tmp/silence examples/alerts.json
 

@@ -81,9 +81,20 @@ fn Dialog.read_until_control_c(edit self) -> Answer {
 }
 
 fn Dialog.read_plain_line(edit self) -> Answer {
+  if @is_interactive and not @wait_for_enter() { return :ended }
   bytes = @reader.read_line() else return :ended
   if @is_interactive and bytes.size > waiting.max_line_bytes { return :too_long }
   :line(bytes.utf8() else return :not_text)
+}
+
+// Returns false if the input ends first. Ctrl-D sends part of a line, and a second ends the input.
+fn Dialog.wait_for_enter(edit self) -> Bool {
+  while not @reader.buffered().has('\n') {
+    size = @reader.buffered().size
+    if @reader.fill(size + 1) == size { return false }
+  }
+
+  true
 }
 
 // Drops all that has been typed on the terminal and not yet taken as an answer. Returns whether
