@@ -916,6 +916,28 @@ test "undo can be a label, and a comment" with scenarios {
   })
 }
 
+test "quit leaves at the duration and comment questions" with scenarios {
+  (options, typed) = each(
+    ("", "1h\nquit"),
+    ("--json --author oncall --start 2099-01-07T22:00:00Z", "1h\n  quit "),
+    ("", "quit\n1h\nwhy"),
+  )
+
+  with_tool(() => {
+    outcome = piped_to_four(["service=billing", "done", typed], options)
+    expect (outcome.exit_code, outcome.stdout) == (1, "")
+    expect outcome.stderr.ends_with("alerts.\nsilence: no silence was written\n")
+  })
+}
+
+test "a comment can begin with quit, and a script's last line needs no line break" with scenarios {
+  with_tool(() => {
+    outcome = piped(["service=billing", "done", "1h", "quit paging"])
+    expect (outcome.exit_code, outcome.stdout)
+      == (0, "matchers: service=billing\nduration: 1h0m0s\ncomment: quit paging\n")
+  })
+}
+
 test "undo brings back a loaded matcher" with scenarios {
   options = "--json --author oncall --start 2099-01-07T21:00:00Z --from old.json"
   expected = `{"matchers":[{"name":"host","value":"(?s)db-.*","isRegex":true,"isEqual":true},`
