@@ -128,3 +128,10 @@ pub proof fn done_accepts(bench: Workbench, now: Moment) {
     asks(step(bench, "done", now), bench.matchers, :timing)
   }
 }
+
+// Whoever enters `quit` to leave gets no silence, whichever question they're at.
+pub proof fn quit_leaves(bench: Workbench, line: Str, now: Moment) {
+  require bench.stage is not :editing(_), line.trim() == "quit"
+
+  claim step(bench, line, now) is some(next) and next.reply is :quit
+}
