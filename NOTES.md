@@ -46,9 +46,10 @@ None.
 - An edit may replace a matcher with several, and a blank line keeps it. Repeated matchers are kept.
 - An edit is a change unless it gives just the same matcher, however that's spelled. A line that
   repeats a matcher is a change. Ctrl-C and `done` leave what `undo` will take back as it was.
-- `undo` is the only command at the duration question, and `undo=yes` is refused there, as any
-  matcher is. In an edit `undo` is refused as a matcher with no operator, and at the comment
-  question it's the comment.
+- `undo` and `quit` are the only commands at the duration question, and `undo=yes` is refused there,
+  as any matcher is. In an edit both are refused as a matcher with no operator. At the comment
+  question `undo` is the comment, and so are `quit paging` and `Quit`. At those two questions, the
+  spaces around `quit` may be of any kind, such as no-break ones.
 - A duration is above zero and has a unit. A comment is one line, isn't blank and has no control
   characters. Neither has a default.
 - U+2028 and U+2029 count as line breaks in a comment, and one of only spaces and invisible

@@ -16,7 +16,8 @@ The alerts are a JSON list, as Alertmanager's `/api/v2/alerts` gives: `[{"labels
 | `edit 2`, `remove 2` | change or remove the second matcher |
 | `undo` | take back the last change to the matchers |
 | `done` | give a duration, such as `1h30m`, and a comment, and write the silence |
-| `show`, `help`, `quit` | preview again, list these, or leave without a silence |
+| `show`, `help` | preview again, or list these |
+| `quit` | leave without a silence, at the duration and comment questions too |
 
 Tab completes label names and values by the letters typed, so `svc` finds `service`. As in a shell,
 it replaces only what's before the cursor. Up and Ctrl-R recall earlier lines, Ctrl-C backs out of a
@@ -117,6 +118,8 @@ Ctrl-C ends the run, or the line editor drops a byte that isn't UTF-8.
   that's firing, as `alertname!=""` does, with a warning. `done` is refused just when the matchers
   are too broad, or when one has an empty name and `--json` is on. If `undo` leaves such matchers at
   the duration question, every duration is refused.
+- **Leaving.** `quit`, with or without spaces around it, leaves at every question but an edit, and
+  finishes no silence. Leaving with Ctrl-D is only tested.
 - **Reading back.** The text that's written for one or more matchers reads back as the same
   matchers, whatever characters they hold. Entered at the prompt, it adds those matchers, even if a
   label is named like a command. It has no line break, control character or invisible character.
@@ -156,7 +159,7 @@ Ctrl-C ends the run, or the line editor drops a byte that isn't UTF-8.
 A duration has to be above zero. A comment has to be one line, with something besides spaces and
 invisible characters, and with no control character, U+202D or U+202E. Each is checked when it's
 entered, and it's proved that one that fails is refused. It's also proved that one that passes is
-accepted, unless a rule above on broad matchers, empty names or times refuses it.
+accepted, unless it's `quit`, or a rule above on broad matchers, empty names or times refuses it.
 
 Before a line of JSON is written, it's checked to have no line break, control character or invisible
 character, and to parse as the matchers, times, author and comment that it was made from. If it

@@ -1,4 +1,5 @@
-// The commands that can be typed at the matcher prompt. `undo` works at the duration question too.
+// The commands that can be typed at the matcher prompt. `undo` works at the duration question too,
+// and `quit` there and at the comment question.
 import unicode
 import ./matchers { Matcher }
 import ./syntax
@@ -25,7 +26,7 @@ pub fn split(line: Str) -> (Command, Str)? {
   }
 
   claim every command: Command {
-    if line == command.word() {
+    if line.trim() == command.word() {
       result is some((found, rest)) and found == command and rest == ""
     }
   }
@@ -38,6 +39,13 @@ pub fn split(line: Str) -> (Command, Str)? {
 
 expect split(" show ") == (:show, "")
 expect split(each("show=yes", "show != yes", "show \u{a0}=yes", "shows", "")) is none
+
+// Any kind of space may be around it, since a near miss would be taken as the comment. The
+// inner `trim` changes nothing, but the proof of `quit_leaves` needs it.
+pub fn is_quit(line: Str) -> Bool { unicode.trim(line.trim()) == Command.quit.word() }
+
+expect is_quit(each("quit", " quit\t", "\u{3000}quit\u{a0}"))
+expect not is_quit(each("quit paging", "quit=yes", "Quit", ""))
 
 pub fn help() -> List<Text> {
   [

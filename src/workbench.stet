@@ -185,7 +185,9 @@ pub fn Workbench.enter(edit self, line: Str, now: Moment) -> Reply {
   }
 
   claim if old @stage is :timing {
-    if commands.split(line) is some((:undo, argument)) {
+    if commands.is_quit(line) {
+      succeeds and result is :quit
+    } else if commands.split(line) is some((:undo, argument)) {
       succeeds == is_allowed(:undo, argument, old self)
         and if succeeds { is_carried_out(:undo, argument, old self, self, result) }
     } else if time.parse_duration(line.trim()) is some(length)
@@ -200,7 +202,9 @@ pub fn Workbench.enter(edit self, line: Str, now: Moment) -> Reply {
   }
 
   claim if old @stage is :commenting(length) {
-    if Comment.of(line.trim()) is some(comment) and is_timely(@posting, length, now) {
+    if commands.is_quit(line) {
+      succeeds and result is :quit
+    } else if Comment.of(line.trim()) is some(comment) and is_timely(@posting, length, now) {
       succeeds
         and result is :finish(silence)
         and silence.length == length
@@ -226,6 +230,7 @@ pub fn Workbench.enter(edit self, line: Str, now: Moment) -> Reply {
       @change(at, at + 1, added)
       :preview
     }
+    :timing | :commenting(_) if commands.is_quit(line) => :quit
     :timing => {
       if commands.split(line) is some((:undo, argument)) { return @run(:undo, argument) }
 

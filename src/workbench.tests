@@ -126,6 +126,15 @@ test "undo is no command in an edit, or as the comment" {
   expect commenting.enter("undo", now) is :finish(silence) and silence.comment == "undo"
 }
 
+test "quit is no command in an edit, but leaves even while no duration would be accepted" {
+  var editing = after(["a=1", "edit 1"]), timing = after(["a=1", "done", "undo"])
+  expect editing.enter("quit", now) fails Refusal {
+    message: "expected =, != or ^= after the label name",
+  }
+
+  expect timing.enter("quit", now) == :quit
+}
+
 test "done asks for a duration and a comment" {
   var bench = after(["a=1", "done", " 1d 2h "])
   expect bench.enter(" edit 1 ", now)
