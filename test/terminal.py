@@ -57,9 +57,10 @@ class Session:
         assert open("out").read() == f"matchers: {matchers}\nduration: 1h0m0s\ncomment: why\n"
 
 
-def write_alerts(count):
+def write_alerts(count, kinds=("db",)):
     with open("alerts", "w") as file:
-        json.dump([{"labels": {"host": f"db-{i}"}} for i in range(count)], file)
+        hosts = [f"{kind}-{i}" for kind in kinds for i in range(count)]
+        json.dump([{"labels": {"host": host}} for host in hosts], file)
 
 
 # This preview is more than a terminal buffers, so it's still being printed at the Ctrl-C.
@@ -172,6 +173,17 @@ for paste in [b"a=1\rdone\r1h\rwhy\r", b"a=1\rquit\r"]:
     session = Session("xterm", script='"$PROGRAM" alerts; head -c 4 > next')
     os.write(session.terminal, paste + b"post\r")
     assert (session.exit_code(), open("next").read()) == (0, "post")
+
+# At a Ctrl-C, a terminal discards what it has yet to show.
+MISSING = b"may be missing"
+write_alerts(3_000, kinds=["web", "db"])
+for term in ["xterm", "dumb"]:
+    session = Session(term)
+    shown = session.press(b"host^=db-\r", b"web-2500")
+    time.sleep(0.1)  # For the program to fill the terminal.
+    shown += session.press(b"\x03", b"matcher>")
+    assert shown.count(b"  host=") == 6_000 or MISSING in shown, term
+    session.expect_silence("host^=db-")
 
 # Ctrl-C would end a program that the prompts are piped to, so there it has to end this one too.
 prompts, errors = os.pipe()
