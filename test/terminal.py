@@ -185,6 +185,28 @@ for term in ["xterm", "dumb"]:
     assert shown.count(b"  host=") == 6_000 or MISSING in shown, term
     session.expect_silence("host^=db-")
 
+# Wherever Ctrl-C comes, even once the program is at its next prompt, every line is shown or else a
+# warning follows the last one. Then `show` gives them all, with no warning.
+for term, moment, keys in itertools.product(
+    ["xterm", "dumb"],
+    [b"Would leave", b"web-2900", b"db-1500", b"db-2300", b"db-2600", b"db-2999"],
+    [b"\x03", b"\x03\x03"],
+):
+    case = term, moment, keys
+    session = Session(term)
+    shown = session.press(b"host^=db-\r", moment)
+    for key in keys:
+        time.sleep(0.1)
+        os.write(session.terminal, bytes([key]))
+    shown += session.press(b"help\r", b"Commands:")
+    is_whole = shown.count(b"  host=") == 6_000 and b"Would mute (3,000)" in shown
+    ending = shown.rpartition(b"host=")[2]
+    assert is_whole or re.search(MISSING + b".* show .*matcher>", ending, re.S), case
+
+    shown = session.press(b"show\r", b"Mutes 3,000 of 6,000") + session.press(b"", b"matcher>")
+    assert shown.count(b"  host=") == 6_000 and MISSING not in shown, case
+    session.expect_silence("host^=db-")
+
 # Ctrl-C would end a program that the prompts are piped to, so there it has to end this one too.
 prompts, errors = os.pipe()
 session = Session("xterm", errors)
