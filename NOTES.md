@@ -58,9 +58,12 @@ None.
   codes.
 - On a terminal, a line with a mistake can be corrected. Piped input stops at its first mistake and
   writes nothing, since skipping a matcher would mute too much. Lines after the comment are ignored.
-- On a terminal, Ctrl-C never loses the matchers, and a long preview is printed to its end. It does
-  end the program if the input is piped, or if it's pressed outside the line editor while standard
-  error is redirected.
+- On a terminal, Ctrl-C keeps the matchers. It does end the program if the input is piped, or if
+  it's pressed outside the line editor while standard error is redirected. Rarely, so does one that
+  comes just as the line editor starts.
+- A Ctrl-C between questions discards what was typed ahead, and gets a warning that lines may be
+  missing. So does every Ctrl-C at a plain prompt once a preview has been over 2,000 bytes, since
+  the terminal may still be showing it. Ctrl-Z can lose lines too, and gets no warning.
 - A terminal that can't edit lines gets plain prompts, with no completion, history or text to edit.
   In mid-line there, it takes a second Ctrl-D to leave.
 - What's dropped after a mistake includes a line with no Enter yet, a Ctrl-D, and a Ctrl-C that

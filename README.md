@@ -41,6 +41,9 @@ refused line, to be corrected, and a plain prompt asks again. Only what arrives 
 50 ms is dropped. What arrives after that is taken as usual, so over a slow link the rest of a paste
 can still run, or be added to the refused line.
 
+Ctrl-C can make a terminal skip part of a long preview, even a heading. A warning then comes before
+the next prompt, and `show` repeats the preview.
+
 A terminal may cut a long line, so one of over 4,000 bytes is refused at a plain prompt. So is one
 that comes while the line editor isn't asking, as during a long preview. Split it, pipe it in, or
 paste it at the editor's prompt, where there's no limit. The limit suits Linux, which keeps 4,095

@@ -21,6 +21,7 @@ pub unique type Dialog {
   reader: io.Reader,
   matcher_input: prompt.Input,
   typed_ahead: Answer? = none,  // What came so soon after a Ctrl-C that it was read along with it.
+  has_shown_long_preview: Bool = false,
 }
 
 pub fn Dialog.new(interrupts: sockets.SignalQueue) -> Dialog {
@@ -46,9 +47,33 @@ pub fn uninterrupted<R: Owned, E>(converse: fn(sockets.SignalQueue) -> R fails E
 pub fn Dialog.ask(edit self, bench: Workbench, firing: [Alert]) -> Answer {
   if not @is_interactive { return @read_plain_line() }
 
-  // At a Ctrl-C, the terminal discards what was typed before it.
-  while @interrupts.next(wait: 0s) is not none { waiting.forget() }
+  if @take_interrupts() {
+    waiting.forget()  // As the terminal has done with what was typed before the Ctrl-C.
+    show([missing_warning])
+  }
+
   @ask_with_editor(bench, firing) catch terminal.NoTerminal(_) { @ask_plainly(bench.label()) }
+}
+
+// Returns whether Ctrl-C was pressed since this was last asked.
+fn Dialog.take_interrupts(self) -> Bool {
+  var is_interrupted = false
+  while @interrupts.next(wait: 0s) is not none { is_interrupted = true }
+  is_interrupted
+}
+
+// When Ctrl-C is a signal, the terminal discards what it has yet to show.
+const missing_warning: Text = "After that Ctrl-C, some lines above may be missing. "
+  + "At the matcher prompt, show repeats the preview."
+
+// About a screenful, which any terminal shows at once.
+const max_short_preview_bytes = 2000
+
+pub fn Dialog.show_preview(edit self, lines: [Text]) {
+  claim show(lines) called
+
+  if lines.sum(line => line.size) > max_short_preview_bytes { @has_shown_long_preview = true }
+  show(lines)
 }
 
 // Without the editor, Ctrl-C arrives as a signal.
@@ -66,7 +91,7 @@ fn Dialog.read_until_control_c(edit self) -> Answer {
     () => interrupts.next(),
   )
 
-  is_interrupted = signal is not none or interrupts.next(wait: 0s) is not none
+  is_interrupted = signal is not none or @take_interrupts()
   match reading {
     :answered(answer) if not is_interrupted => return answer
     // A terminal discards what was typed before Ctrl-C, so this is for the next question.
@@ -77,6 +102,9 @@ fn Dialog.read_until_control_c(edit self) -> Answer {
   }
 
   _ = Stderr.write("\n".bytes)
+
+  // Nothing says when the terminal has caught up, so it may still have been showing that preview.
+  if @has_shown_long_preview { show([missing_warning]) }
   :canceled
 }
 

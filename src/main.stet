@@ -165,12 +165,12 @@ fn converse(
     last take_line returned some(:finish(silence)) and result == silence
   }
 
-  claim after preview.lines returned lines { dialog.show(lines) called }
+  claim after preview.lines returned lines { Dialog.show_preview(_, lines) called }
 
   var asker = Dialog(interrupts), bench = Workbench(loaded, posting), line_number = 0
   count = firing.size.with_noun("firing alert", "firing alerts")
   dialog.show(["Loaded {count}. Type a matcher such as service=billing, or help."])
-  if not loaded.is_empty() { dialog.show(preview.lines(bench.matchers, firing)) }
+  if not loaded.is_empty() { asker.show_preview(preview.lines(bench.matchers, firing)) }
   loop {
     invariant is_previewed(bench.matchers) and bench.posting == posting
 
@@ -188,7 +188,7 @@ fn converse(
 
     match reply else :quit {
       :ask => {}
-      :preview => dialog.show(preview.lines(bench.matchers, firing))
+      :preview => asker.show_preview(preview.lines(bench.matchers, firing))
       :help => dialog.show(commands.help())
       :quit => fail Failure.abandoned("no silence was written")
       :finish(silence) => return silence

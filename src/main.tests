@@ -365,6 +365,7 @@ test "Ctrl-C backs out on a terminal that can't edit, too" with scenarios {
     press(app, "host=db-1\n", "alerts.\nmatcher>")
     press(app, "done\n", "duration>")
     press_control_c(app, can_edit: false)
+    expect not screen(app).contains("may be missing")  // The preview was a short one.
     press(app, "show\n", "1. host=db-1\nMutes 1 of 5 firing alerts.\nmatcher>")
   })
 }
