@@ -939,6 +939,16 @@ test "a comment can begin with quit, and a script's last line needs no line brea
   })
 }
 
+test "a tab can follow remove or edit" with scenarios {
+  typed = "service=billing, host=db-1, zone=east\nremove\t2\nedit\t2\nzone!=east\nremove\t="
+  with_tool(() => {
+    outcome = piped_to_four([typed, "done", "1h", "c"])
+    expect (outcome.exit_code, outcome.stdout)
+      == (0, silence_text(`service=billing, zone!=east, remove=""`))
+    expect outcome.stderr.contains("Mutes 2 of 4")
+  })
+}
+
 test "undo brings back a loaded matcher" with scenarios {
   options = "--json --author oncall --start 2099-01-07T21:00:00Z --from old.json"
   expected = `{"matchers":[{"name":"host","value":"(?s)db-.*","isRegex":true,"isEqual":true},`
