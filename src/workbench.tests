@@ -73,6 +73,22 @@ test "edit and remove need the number of a matcher" {
   expect empty.enter("{command} 1", now) fails Refusal { message: "there are no matchers yet" }
 }
 
+test "around a command and its argument, a tab does as a space does" {
+  margin = each("", "\t")
+  gap = each("\t", " \t", "\t ", "\t\t")
+  argument = each("", "1", "9", "x", "=1", "!=")
+  line = "{margin}{each(Command.all).word()}{gap}{argument}{margin}"
+  bench = after(["a=1", "b=2"])
+  expect outcome_of(bench, line) == outcome_of(bench, line.replace("\t", " "))
+}
+
+type Outcome = accepted(Workbench, Reply) | refused(Text)
+
+fn outcome_of(take bench: Workbench, line: Str) -> Outcome {
+  reply = bench.enter(line, now) catch refusal { return :refused(refusal.message) }
+  :accepted(bench, reply)
+}
+
 test "undo takes back each change in turn, as far as the start of the run" {
   lines: List<Text> = ["a=1, b=2, c=3", "remove 2", "edit 1", "d=4, e=5", "c=3", "remove 1"]
   var bench = after(lines)
