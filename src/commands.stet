@@ -16,6 +16,7 @@ pub table Command | usage: Str | purpose: Str {
 
 pub fn Command.word(self) -> Str { @usage.cut(' ').0 }
 
+const gaps = ascii_set(" \t")
 const operator_starts = ascii_set("=!^")
 
 // Returns the command that a line begins with, and the rest of the line. A word that's followed by
@@ -31,8 +32,10 @@ pub fn split(line: Str) -> (Command, Str)? {
     }
   }
 
-  (word, after) = line.trim().cut(' ')
-  rest = (after else "").trim()
+  text = line.trim()
+  end = text.find_in(gaps) else text.size
+  word = text[..end]
+  rest = text[end..].trim()
   if unicode.trim(rest).get(0) is some(first) and operator_starts.has(first) { return none }
   (try Command.all.first_where(command => command.word() == word), rest)
 }
@@ -81,6 +84,6 @@ pub proof fn numbered_is_split(line: Str, command: Command, number: Int) {
   digits = signed_decimal(number)
   prove digits.size > 0 and every byte in digits { byte == '-' or '0' <= byte <= '9' }
   prove line.trim() == line
-  prove line.bytes.find(' ') == command.word().size
+  prove line.bytes.find_in(gaps) == command.word().size
   prove digits.trim() == digits
 }

@@ -312,5 +312,5 @@ pub spec fn begins_with_word(text: [u8], word: [u8]) -> Bool {
   word.size > 0
     and (every byte in word { 'a' <= byte <= 'z' })
     and word.is_prefix_of(text.trim())
-    and (text.trim().size == word.size or text.trim()[word.size] == ' ')
+    and (text.trim().size == word.size or text.trim()[word.size] is ' ' | '\t')
 }
