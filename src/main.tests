@@ -482,6 +482,14 @@ test "a matcher that only looks right is refused" with scenarios {
   })
 }
 
+test "a letter straight after a closing quote is pointed out" with scenarios {
+  with_tool(() => {
+    outcome = piped_to_billing([`service="site search"x`, "done", "1h", "why"])
+    expect (outcome.exit_code, outcome.stdout) == (1, "")
+    expect outcome.stderr.contains("silence: line 1: x comes straight after a closing quote")
+  })
+}
+
 test "in quotes, a bar, a backtick and a curly quote mean themselves" with scenarios {
   quoted = "route=\"a|b\", note!=\"it’s\", cmd^=\"`ls`\""
   with_tool(() => {
