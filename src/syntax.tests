@@ -66,6 +66,13 @@ test "each character is bare, or else is refused without quotes and written in t
   }
 }
 
+test "a character that needs no quotes is pointed out if it follows a closing quote" {
+  for c in every_char().filter(c => write_word("{c}") == "{c}") {
+    expect read("a=1, b=\"c\"{c}") fails problem
+      and problem.message().starts_with("{c} comes straight after a closing quote")
+  }
+}
+
 test "wherever an invisible character is outside quotes, the refusal gives its code" {
   (lead, bare, tail) = each(("", "zone != east , host^=db-", ""), (`"a"`, " = ", `"b"`))
   for c in every_char().filter(is_ignorable) {
