@@ -10,6 +10,7 @@ pub type Problem =
   | missing_operator
   | missing_comma
   | needs_quotes(Char)
+  | after_quote(Char)
   | invisible(Char)
   | unclosed_quote
   | bad_escape
@@ -24,6 +25,8 @@ pub fn Problem.message(self) -> Text {
     }
     :needs_quotes(c) => "a value with {write_word("{c}")} in it needs double quotes"
       + if is_curly_quote(c) { ", and curly ones don't count" } else { "" }
+    :after_quote(c) =>
+      "{c} comes straight after a closing quote: " + "move it inside, or put a comma before it"
     :invisible(c) => "{write_word("{c}")} is invisible: remove it, or use quotes if it's meant"
     :unclosed_quote => "the closing quote is missing"
     :bad_escape => `a backslash begins \", \\ or a code such as \u000a`
@@ -153,14 +156,17 @@ pub fn read(text: Str) -> List<Matcher> {
     rest = skip_spaces(after)
     next = rest.first() else return matchers
     if next != ',' {
-      fail problem_at(
-        rest,
-        if rest.size < after.size { :missing_comma } else { :needs_quotes(next) },
-      )
+      fail problem_at(rest, problem_after_value(next, rest.size < after.size))
     }
 
     rest = skip_spaces(rest[1..])
   }
+}
+
+// Only a closing quote can have ended a value just before a character that needs no quotes.
+fn problem_after_value(next: Char, has_space: Bool) -> Problem {
+  if has_space { return :missing_comma }
+  if is_bare(next) { :after_quote(next) } else { :needs_quotes(next) }
 }
 
 // Says why reading stopped before `rest`, which begins outside quotes. An invisible character comes
