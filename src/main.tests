@@ -1001,6 +1001,14 @@ test "undo at the duration question never lets a script mute everything" with sc
   })
 }
 
+test "with nothing left to undo, a refused duration names Ctrl-C, and not undo" with scenarios {
+  with_tool(() => {
+    outcome = piped_to_four(["host=db-1", "done", "undo", "2h", "why"])
+    expect (outcome.exit_code, outcome.stdout) == (1, "")
+    expect outcome.stderr.contains("Ctrl-C") and not outcome.stderr.contains("undo")
+  })
+}
+
 // The editor tries each line before it's entered, which mustn't take back a second change.
 test "on any terminal, each undo takes back one change, whatever was refused or given up"
     with scenarios {
