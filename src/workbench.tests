@@ -321,3 +321,26 @@ test "undo goes back through the matchers of any conversation" (
   expect bench.enter("undo", now) fails Refusal { .. }
   expect bench.matchers == loaded
 }
+
+test "a duration that's refused for its matchers offers undo just when undo works" (
+  is_posted: Bool,
+  earlier: List<Typed>,
+) {
+  var bench = Workbench([], if is_posted { starting_now } else { none })
+  for typed in earlier {
+    _ = bench.enter(typed.line, now) catch _ {}
+  }
+
+  bench.cancel()
+  for line in ["a=1", "done"] {
+    _ = bench.enter(line, now) catch _ { return }
+  }
+
+  // Each step back may leave matchers that `done` would refuse, and the last one always does.
+  while outcome_of(bench, "undo") is :accepted(undone, _) {
+    bench = undone
+    :refused(message) = outcome_of(bench, "1h") else continue
+    expect message.contains("undo") == (outcome_of(bench, "undo") is :accepted(_, _))
+    expect message.contains("Ctrl-C")
+  }
+}
