@@ -26,8 +26,8 @@ line or a question, and Ctrl-D leaves from an empty line. Only Enter enters a li
 A change is one line that added matchers, however many, one edit or one `remove`. Whatever left the
 matchers as they were isn't one. Each further `undo` takes back the change before, as far as the
 start of the run, and there's no redo. It works at the duration question too, which is then asked
-again. If that leaves matchers that `done` would refuse, no duration is accepted, so undo again or
-back out with Ctrl-C.
+again. If that leaves matchers that `done` would refuse, no duration is accepted, so go back to
+the matchers with Ctrl-C, or undo again if a change is left.
 
 A missing label counts as empty, so `zone!=east` matches an alert with no zone, and `zone=""` finds
 those alerts. A name or a value needs double quotes if it has a space, any of `=!^,"\'~*{}|`, a

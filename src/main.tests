@@ -993,11 +993,14 @@ test "after undo at the duration question, done needn't be repeated" with scenar
 }
 
 test "undo at the duration question never lets a script mute everything" with scenarios {
-  lines: List<Text> = [each("", "zone!=east"), "service=billing", "done", "undo", "1h", "why"]
+  (first, offer) = each(("", ""), ("zone!=east", "undo again, or "))
+  lines: List<Text> = [first, "service=billing", "done", "undo", "1h", "why"]
   with_tool(() => {
     outcome = piped_to_four(lines, each("", "--json --author oncall"))
     expect (outcome.exit_code, outcome.stdout) == (1, "")
-    expect outcome.stderr.ends_with("5: undo again or back out: {silences.too_broad_message}\n")
+    expect outcome.stderr.ends_with(
+      "5: {offer}go back to the matchers with Ctrl-C: {silences.too_broad_message}\n"
+    )
   })
 }
 
@@ -1027,7 +1030,7 @@ test "on any terminal, each undo takes back one change, whatever was refused or 
     press(app, "undo\r", "1. host^=db-\nMutes 3 of 5 firing alerts.\nduration>")
     press(app, "undo\r", "name=value.\nduration>")
     type_line(app, "1h")
-    expect becomes_true(1s, () => screen(app).contains("undo again or back out"))
+    expect becomes_true(1s, () => screen(app).contains("go back to the matchers with Ctrl-C"))
     press_control_c(app, can_edit)
     for line in ["host=db-1", "done", "1h", "c"] { type_line(app, line) }
     expect (app.wait_for_exit(1s), app.stdout()) == (0, silence_text("host=db-1"))

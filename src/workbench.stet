@@ -236,7 +236,8 @@ pub fn Workbench.enter(edit self, line: Str, now: Moment) -> Reply {
 
       // An `undo` may have taken back what `done` accepted.
       @check_ready() catch refusal {
-        fail Refusal { message: "undo again or back out: {refusal.message}" }
+        offer = if @changes.is_empty() { "" } else { "undo again, or " }
+        fail Refusal { message: "{offer}go back to the matchers with Ctrl-C: {refusal.message}" }
       }
 
       length = read_length(line)

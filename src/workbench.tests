@@ -197,7 +197,7 @@ test "no duration is accepted while undo has left matchers that done would refus
 
   var bench = after(["a=1", "edit 1", slip, "edit 1", "b=2", "done", "undo"], posting)
   expect bench.enter("1h", now) fails refusal
-    and refusal.message == "undo again or back out: {reason}"
+    and refusal.message == "undo again, or go back to the matchers with Ctrl-C: {reason}"
   expect bench.enter("undo", now) == :preview
   expect bench.enter("1h", now) == :ask
   expect bench == after(["a=1", "done", "1h"], posting)
