@@ -158,7 +158,7 @@ fn Dialog.ask_with_editor(edit self, bench: Workbench, firing: [Alert]) -> Answe
   input.label = [tui.Run { text: bench.label(), style: tui.Style { bold: true } }]
   input.set_text(bench.draft())
   terminal.prompt(screen => {
-    with screen_io.ScreenIo = screen { screen_io.ScreenIo.hold() }
+    with screen_io.ScreenIo = screen { screen_io.ScreenIo.hold() }  // This sets a raw mode.
     if not waiting.check() { return Answer.too_long }
     typed = with Stdin = waiting.Replay {}, screen_io.ScreenIo = screen {
       input.read(
@@ -192,7 +192,7 @@ fn validate(take trial: Workbench, line: Str) -> ui.Validation {
     return :invalid(refusal_lines(refusal, has_dropped).join("\n"))
   }
 
-  // What follows the conversation's last line is left for the shell.
+  // This is the last moment in raw mode. What follows the final line is left for the shell.
   if not reply.is_last() {
     waiting.read_ahead(next => {
       (not trial.enter(trial.draft() + next, Clock.now()).is_last()) catch _ { false }

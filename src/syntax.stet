@@ -25,8 +25,7 @@ pub fn Problem.message(self) -> Text {
     }
     :needs_quotes(c) => "a value with {write_word("{c}")} in it needs double quotes"
       + if is_curly_quote(c) { ", and curly ones don't count" } else { "" }
-    :after_quote(c) =>
-      "{c} comes straight after a closing quote: " + "move it inside, or put a comma before it"
+    :after_quote(c) => "{c} comes straight after a closing quote: move it inside, or add a comma"
     :invisible(c) => "{write_word("{c}")} is invisible: remove it, or use quotes if it's meant"
     :unclosed_quote => "the closing quote is missing"
     :bad_escape => `a backslash begins \", \\ or a code such as \u000a`

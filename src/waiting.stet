@@ -1,5 +1,5 @@
-// Keys that are waiting on the terminal before a question reads them. All of this needs the
-// terminal to be in a raw mode.
+// Keys that are waiting on the terminal before a question reads them. To read them, the
+// terminal has to be in a raw mode.
 //
 // In its normal mode, a terminal that holds nothing but one long line silently cuts it. It's in
 // that mode at a plain prompt, and between the line editor's questions.
