@@ -1,7 +1,9 @@
 # Notes
 
 ## Open questions
-None.
+- In the line editor, a line that's pasted or typed ahead after `edit 1` is added to the matcher's
+  text, so `edit 1` and then `done` previews `host=db-1done`. Should it replace that text, as at a
+  plain prompt? For now it doesn't, since the same keys typed by hand would add to it too.
 
 ## Rules that must always hold
 1. An alert that lacks a label is treated just like one whose label is empty, whatever the operator.
@@ -58,7 +60,8 @@ None.
   invisible characters are allowed beside visible text, and are written unchanged, or in JSON as
   codes.
 - On a terminal, a line with a mistake can be corrected. Piped input stops at its first mistake and
-  writes nothing, since skipping a matcher would mute too much. Lines after the comment are ignored.
+  writes nothing, since skipping a matcher would mute too much. Lines after the comment are never
+  acted on, but on a terminal they're left for the shell, which may run them.
 - On a terminal, Ctrl-C keeps the matchers. It does end the program if the input is piped, or if
   it's pressed outside the line editor while standard error is redirected. Rarely, so does one that
   comes just as the line editor starts.
@@ -73,7 +76,8 @@ None.
   that came during a preview is refused even if it has no Enter yet.
 - An alerts file is refused if an alert has no `labels`, a value that isn't a string, or the same
   label twice. A null counts as wrong, and not as empty. The message says where and why, and counts
-  the alerts from 0, as in `"[0].labels": is null`.
+  the alerts from 0, as in `"[0].labels": is null`. Other fields are ignored, so each group in a
+  list of alert groups loads as one alert.
 - JSON has no spaces outside its strings. In a string, `"` and `\` get a backslash, and a character
   that the preview writes as a code becomes a lowercase `\u` code, or a surrogate pair. All others
   stay as they are.
@@ -86,12 +90,13 @@ None.
 - `--start` has a capital `T`, and then `Z` or an offset with a colon. A fraction is refused, even
   `.000`, and so is a leap second.
 - An option that's given twice is refused, so that a second `--from` can't drop the first one's
-  matchers.
+  matchers. Only `--json` may be repeated.
 - A loaded regular expression has a backslash before each special character and no other, so
   `db\-.*` is refused. One without `(?s)` becomes a prefix like any other, so unlike the old silence
   it also matches a value with a line break after the prefix.
 - A `--from` file is refused if a field of a matcher is null, is given twice or has half of a
-  surrogate pair. A list of silences is refused, even a list of one.
+  surrogate pair. A list of silences is refused, even a list of one. A misspelled `isEqual` counts
+  as missing, so that matcher loads as `=`.
 - Loaded matchers aren't in the history, and don't count as a line in a refusal's line number.
 - History lasts for one run. No file is written, and the silence isn't sent anywhere.
 - If standard output fails, the silence is shown on standard error.

@@ -108,8 +108,8 @@ The proofs are about runs that don't crash or hang, and rely on the claims of St
 
 Most of them cover one line at a time, from when it reaches the program. These are only tested:
 whole conversations, reading the options and files and passing them on, and what a pipe, the
-terminal or the line editor does with a line or a key. REVIEWS.md has cases where that goes wrong: a
-Ctrl-C ends the run, or the line editor drops a byte that isn't UTF-8.
+terminal or the line editor does with a line or a key. Two cases in REVIEWS.md still go wrong: a
+Ctrl-C can end the run, though rarely, and the line editor drops a byte that isn't UTF-8.
 
 - **Matching.** Every operator treats a missing label exactly like an empty one.
 - **The preview.** Its muted list has just the alerts that every matcher matches, and its other list
@@ -121,8 +121,8 @@ Ctrl-C ends the run, or the line editor drops a byte that isn't UTF-8.
   that's firing, as `alertname!=""` does, with a warning. `done` is refused just when the matchers
   are too broad, or when one has an empty name and `--json` is on. If `undo` leaves such matchers at
   the duration question, every duration is refused.
-- **Leaving.** `quit`, with or without spaces around it, leaves at every question but an edit, and
-  finishes no silence. Leaving with Ctrl-D is only tested.
+- **Leaving.** At every question but an edit, `quit` is taken as a request to leave, with or without
+  spaces around it, and finishes no silence. The exit that follows, and Ctrl-D, are only tested.
 - **Reading back.** The text that's written for one or more matchers reads back as the same
   matchers, whatever characters they hold. Entered at the prompt, it adds those matchers, even if a
   label is named like a command. It has no line break, control character or invisible character.
@@ -174,7 +174,9 @@ codes. Generated sessions are compared with a simple model, in every preview and
 Generated conversations, with mistakes and Ctrl-C at every question, are undone to their start.
 Generated completions are entered at the prompt, and compared with the alerts' labels. Every
 character is tried for whether it needs quotes and how it's written in JSON, and generated pastes
-for what's dropped after a mistake. Generated matchers are written as JSON and loaded back. Scripts
-run the built program with 100,000 alerts or matchers, with input that can't be read, and on a real
-terminal that gets Ctrl-C or a paste with a mistake, or hangs up. Another has Python parse the JSON
-and match alerts by it, and compares that with the preview.
+for what's dropped after a mistake, at both kinds of prompt. So is input that ends in mid-line.
+Generated matchers are written as JSON and loaded back. Scripts run the built program with 100,000
+alerts or matchers, with input that can't be read, and on a real terminal. That gets Ctrl-C all
+through a long preview, pastes with a mistake, and long lines at and between the prompts, and it
+hangs up. Another script has Python parse the JSON and match alerts by it, and compares that with
+the preview.
