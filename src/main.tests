@@ -309,6 +309,16 @@ test "Tab completes a name and then a value" with scenarios {
   })
 }
 
+test "in the editor, Tab after remove or edit is a space, unless a label fits" with scenarios {
+  with_tool(() => {
+    app = start_on_terminal()
+    press(app, "a=1, b=2\rremove\t1\r", "1. b=2\nMutes 0 of 5 firing alerts.\nmatcher>")
+    press(app, "edit\t1\r", "edit 1> b=2")
+    scenarios.write_file("alerts", `[{"labels": {"editor": "vi"}}]`)
+    press(start_on_terminal(), "edit\t", "matcher> editor")
+  })
+}
+
 test "Tab puts no label in a comment" with scenarios {
   with_tool(() => {
     app = start_on_terminal()
