@@ -42,7 +42,8 @@
 - Completion draws on all the firing alerts, not just those muted so far. It offers `""` when only
   some alerts have the label, except after `^=`.
 - `zone=` means `zone=""`. A command's name followed by an operator is a label, as in `done=yes`.
-  A tab after a command does as a space does.
+  A tab after a command does as a space does. In the line editor, Tab after `edit` or `remove` gives
+  a space, unless it can complete that word to a label.
 - A refusal gives the code of an invisible character that's outside quotes, wherever it is in the
   matcher. But a byte order mark at the very start of the input is dropped, and a line of only
   spaces and zero-width spaces or joiners is blank.

@@ -153,10 +153,10 @@ Ctrl-C can end the run, though rarely, and the line editor drops a byte that isn
   except that a pattern with no `(?s)` now also matches a value with a line break after the prefix.
   The matchers that the program gives Alertmanager convert back to the same ones. A conversation
   previews the matchers that it starts with before it asks anything.
-- **Completion.** Every candidate is a name that a firing alert has, or a value that one has for the
-  label being completed, where a missing label counts as empty. It's quoted so that it reads back as
-  that word. Finding the word and the label before the cursor is only tested, and so is offering all
-  that fit, in the best order.
+- **Completion.** Every word offered is a name that a firing alert has, or a value that one has for
+  the label being completed, where a missing label counts as empty. It's quoted so that it reads
+  back as that word. Finding the word and the label before the cursor is only tested, and so is
+  offering all that fit, in the best order.
 
 ## What's checked as it runs
 A duration has to be above zero. A comment has to be one line, with something besides spaces and

@@ -9,6 +9,7 @@ import extra/prompt
 import extra/term_ui as ui
 import extra/tui
 import ./alerts { Alert }
+import ./commands
 import ./completion
 import ./waiting
 import ./workbench { Refusal, Workbench }
@@ -176,11 +177,14 @@ fn Dialog.ask_with_editor(edit self, bench: Workbench, firing: [Alert]) -> Answe
 }
 
 fn complete(bench: Workbench, firing: [Alert], before: Str) -> ui.Completions {
-  if bench.takes_matchers() {
-    completion.complete(firing, before)
-  } else {
-    ui.no_completions(before)
+  if not bench.takes_matchers() { return ui.no_completions(before) }
+  labels = completion.complete(firing, before)
+  needs_number = bench.stage is :adding and commands.split(before) is some((:revise | :remove, ""))
+  if needs_number and labels.candidates.is_empty() {
+    return ui.Completions { start: before.size, candidates: [" "] }
   }
+
+  labels
 }
 
 // Tries the line on a copy, so that one with a mistake stays in the editor to be corrected.
