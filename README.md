@@ -35,19 +35,11 @@ backtick, a curly quote (U+2018 to U+201F) or an invisible character, which is o
 calls default ignorable. Inside them, the escapes are `\"`, `\\` and codes such as `\u000a` or
 `\U0001f525`. An invisible character is shown and written as a code, as in `zone="east\u200b"`.
 
-A terminal that can't edit lines gets plain prompts. When either kind of prompt refuses a line, it
-drops whatever has been typed or pasted after that line, and says so. The line editor keeps the
-refused line, to be corrected, and a plain prompt asks again. Only what arrives before a pause of
-50 ms is dropped. What arrives after that is taken as usual, so over a slow link the rest of a paste
-can still run, or be added to the refused line.
-
-Ctrl-C can make a terminal skip part of a long preview, even a heading. A warning then comes before
-the next prompt, and `show` repeats the preview.
-
-A terminal may cut a long line, so one of over 4,000 bytes is refused at a plain prompt. So is one
-that comes while the line editor isn't asking, as during a long preview. Split it, pipe it in, or
-paste it at the editor's prompt, where there's no limit. The limit suits Linux, which keeps 4,095
-bytes. A cut goes unnoticed if enough is then erased to bring the line under the limit.
+A terminal that can't edit lines gets plain prompts, with no completion, history or text to edit.
+When either kind of prompt refuses a line, it drops whatever has been typed or pasted after that
+line, and says so. The line editor keeps the refused line, to be corrected, and a plain prompt asks
+again. Piped input stops at its first mistake and writes nothing, since skipping a matcher would
+mute too much.
 
 Lines can be piped in too, and the last one needs no line break:
 
@@ -108,8 +100,7 @@ The proofs are about runs that don't crash or hang, and rely on the claims of St
 
 Most of them cover one line at a time, from when it reaches the program. These are only tested:
 whole conversations, reading the options and files and passing them on, and what a pipe, the
-terminal or the line editor does with a line or a key. Two cases in REVIEWS.md still go wrong: a
-Ctrl-C can end the run, though rarely, and the line editor drops a byte that isn't UTF-8.
+terminal or the line editor does with a line or a key.
 
 - **Matching.** Every operator treats a missing label exactly like an empty one.
 - **The preview.** Its muted list has just the alerts that every matcher matches, and its other list
@@ -150,7 +141,7 @@ Ctrl-C can end the run, though rarely, and the line editor drops a byte that isn
   than a microsecond over a whole second, is only tested.
 - **Loading.** Each matcher that's found in a `--from` file becomes one here, in order, or else they
   are all refused. Finding them in the JSON is only tested. Each matches the same alerts as before,
-  except that a pattern with no `(?s)` now also matches a value with a line break after the prefix.
+  apart from the limit below on a pattern with no `(?s)`.
   The matchers that the program gives Alertmanager convert back to the same ones. A conversation
   previews the matchers that it starts with before it asks anything.
 - **Completion.** Every word offered is a name that a firing alert has, or a value that one has for
@@ -180,3 +171,33 @@ alerts or matchers, with input that can't be read, and on a real terminal. That 
 through a long preview, pastes with a mistake, and long lines at and between the prompts, and it
 hangs up. Another script has Python parse the JSON and match alerts by it, and compares that with
 the preview.
+
+## Limits
+These can make a silence mute more than you meant, so read the preview before you enter `done`.
+
+- A `!=` that spares no firing alert gets no warning. With a typo, `service=billing, zoen!=east`
+  mutes the east zone too.
+- The line editor drops a byte that isn't UTF-8, or in some pastes replaces it with U+FFFD, where a
+  plain prompt refuses the line. On a Latin-1 terminal, `zone!=östra` becomes `zone!=stra`. It also
+  loses a character whose bytes arrive over a second apart.
+- A terminal may cut a long line, so one of over 4,000 bytes is refused at a plain prompt. So is one
+  that comes while the line editor isn't asking, as during a long preview. Split it, pipe it in, or
+  paste it at the editor's prompt, where there's no limit. The limit suits Linux, which keeps 4,095
+  bytes. A cut goes unnoticed if enough is then erased to bring the line under the limit.
+- Behind a refused line, only what arrives before a pause of 50 ms is dropped. Over a slow link, the
+  rest of a paste can still run, or be added to the refused line.
+- In a `--from` file, a misspelled `isEqual` counts as missing, so a `!=` loads as `=`.
+- A loaded pattern with no `(?s)` becomes a prefix like any other, with no warning. Unlike the old
+  silence, it then also matches a value with a line break after the prefix.
+
+These can mislead you, or lose your work.
+
+- A list of alert groups, as `/api/v2/alerts/groups` gives, isn't refused. Each group loads as one
+  alert, and the alerts inside it are ignored.
+- Ctrl-C can make a terminal skip part of a long preview, even a heading. A warning then comes
+  before the next prompt, and `show` repeats the preview. Ctrl-Z can lose lines too, and gets no
+  warning.
+- Rarely, a Ctrl-C that comes just as the line editor starts ends the run, and loses the matchers.
+- The program never acts on lines after the comment. On a terminal it leaves them for the shell,
+  which may run them.
+- Giving `--json` twice isn't refused, and is the same as giving it once.
