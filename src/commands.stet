@@ -1,9 +1,9 @@
-// The commands that can be typed at the matcher prompt. `undo` works at the duration question too,
-// and `quit` there and at the comment question.
+// The commands that can be typed. `workbench.Stage` says which of them each question takes.
 import unicode
 import ./matchers { Matcher }
 import ./syntax
 
+// `edit` is a reserved word in Stet, so its case is called `revise`.
 pub table Command | usage: Str | purpose: Str {
   revise          | "edit N"   | "change matcher N"
   remove          | "remove N" | "remove matcher N"
@@ -15,6 +15,9 @@ pub table Command | usage: Str | purpose: Str {
 }
 
 pub fn Command.word(self) -> Str { @usage.cut(' ').0 }
+
+// Nothing may follow the other commands.
+pub fn Command.takes_number(self) -> Bool { self is :revise | :remove }
 
 const gaps = ascii_set(" \t")
 const operator_starts = ascii_set("=!^")

@@ -9,12 +9,22 @@ import ./syntax
 
 part proofs/workbench
 
-// What the next line is taken as.
+// The question that the next line answers, with all that it takes.
 pub type Stage =
-  | adding              // matchers to add, or a command
-  | editing(Size)       // what replaces the matcher at this index
-  | timing              // the silence's duration, or `undo`
-  | commenting(Length)  // its comment
+  | adding              // matchers to add, any command, or a blank line, which does nothing
+  | editing(Size)       // what replaces the matcher at this index, or a blank line to keep it
+  | timing              // the silence's duration, `undo` or `quit`
+  | commenting(Length)  // its comment, or `quit`
+
+// Returns the command in a line, and its argument, if this question takes that command.
+fn Stage.find_command(self, line: Str) -> (Command, Str)? {
+  match self {
+    :adding => commands.split(line)
+    :timing | :commenting(_) if commands.is_quit(line) => (:quit, "")
+    :timing if commands.split(line) is some((:undo, argument)) => (:undo, argument)
+    :editing(_) | :timing | :commenting(_) => none
+  }
+}
 
 // What the command line says of a silence that's for Alertmanager.
 pub data Posting { author: Comment, start: Start? }
@@ -146,6 +156,7 @@ pub fn Workbench.enter(edit self, line: Str, now: Moment) -> Reply {
     }
   }
 
+  // What each of the four questions accepts and refuses.
   claim if old @stage is :adding {
     if line.is_blank() {
       succeeds and result is :ask and @stage is :adding
@@ -168,19 +179,6 @@ pub fn Workbench.enter(edit self, line: Str, now: Moment) -> Reply {
         and @matchers == (old @matchers)[..at] + added + (old @matchers)[at + 1..]
     } else {
       fails
-    }
-  }
-
-  // Written matchers can be pasted back, whatever their labels are called.
-  claim every meant: List<Matcher> {
-    if syntax.is_written(line, meant) {
-      match old @stage {
-        :adding => succeeds and result is :preview and @matchers == old @matchers + meant
-        :editing(at) => succeeds
-          and result is :preview
-          and @matchers == (old @matchers)[..at] + meant + (old @matchers)[at + 1..]
-        :timing | :commenting(_) => true
-      }
     }
   }
 
@@ -215,6 +213,21 @@ pub fn Workbench.enter(edit self, line: Str, now: Moment) -> Reply {
     }
   }
 
+  // Written matchers can be pasted back, whatever their labels are called.
+  claim every meant: List<Matcher> {
+    if syntax.is_written(line, meant) {
+      match old @stage {
+        :adding => succeeds and result is :preview and @matchers == old @matchers + meant
+        :editing(at) => succeeds
+          and result is :preview
+          and @matchers == (old @matchers)[..at] + meant + (old @matchers)[at + 1..]
+        :timing | :commenting(_) => true
+      }
+    }
+  }
+
+  // Commands are looked for first, and neither a blank line nor written matchers can be one.
+  prove if line.is_blank() { commands.split(line) is none }
   prove every meant: List<Matcher> {
     if syntax.is_written(line, meant) { not line.is_blank() and commands.split(line) is none }
   } by {
@@ -222,48 +235,57 @@ pub fn Workbench.enter(edit self, line: Str, now: Moment) -> Reply {
     commands.written_is_no_command(line, meant)
   }
 
+  if @stage.find_command(line) is some((command, argument)) { return @run(command, argument) }
   match @stage {
-    :adding => @add_or_run(line)
-    :editing(at) => {
-      added: List<Matcher> = if line.is_blank() { [@matchers[at]] } else { read_matchers(line) }
-      @stage = :adding
-      @change(at, at + 1, added)
-      :preview
-    }
-    :timing | :commenting(_) if commands.is_quit(line) => :quit
-    :timing => {
-      if commands.split(line) is some((:undo, argument)) { return @run(:undo, argument) }
-
-      // An `undo` may have taken back what `done` accepted.
-      @check_ready() catch refusal {
-        offer = if @changes.is_empty() { "" } else { "undo again, or " }
-        fail Refusal { message: "{offer}go back to the matchers with Ctrl-C: {refusal.message}" }
-      }
-
-      length = read_length(line)
-      if @posting is some(posting) { posting.check_length(line, length, now) }
-      @stage = :commenting(length)
-      :ask
-    }
-    :commenting(length) => {
-      form: Form = if @posting is some(posting) { posting.form(length, now) } else { :lines }
-      silence = Silence.of(@matchers, length, read_comment(line), form)
-      :finish(silence else panic("no duration is accepted for matchers that are too broad"))
-    }
+    :adding => @enter_matchers(line)
+    :editing(at) => @enter_replacement(at, line)
+    :timing => @enter_duration(line, now)
+    :commenting(length) => @enter_comment(length, line, now)
   }
 }
 
-fn Workbench.add_or_run(edit self, line: Str) -> Reply {
+fn Workbench.enter_matchers(edit self, line: Str) -> Reply {
   proved require @stage is :adding
 
   if line.is_blank() { return :ask }
-  if commands.split(line) is some((command, argument)) { return @run(command, argument) }
   @change(@matchers.size, @matchers.size, read_matchers(line))
   :preview
 }
 
+fn Workbench.enter_replacement(edit self, at: Size, line: Str) -> Reply {
+  proved require @stage == :editing(at)
+
+  added: List<Matcher> = if line.is_blank() { [@matchers[at]] } else { read_matchers(line) }
+  @stage = :adding
+  @change(at, at + 1, added)
+  :preview
+}
+
+fn Workbench.enter_duration(edit self, line: Str, now: Moment) -> Reply {
+  // An `undo` may have taken back what `done` accepted.
+  @check_ready() catch refusal {
+    offer = if @changes.is_empty() { "" } else { "undo again, or " }
+    fail Refusal { message: "{offer}go back to the matchers with Ctrl-C: {refusal.message}" }
+  }
+
+  length = read_length(line)
+  if @posting is some(posting) { posting.check_length(line, length, now) }
+  @stage = :commenting(length)
+  :ask
+}
+
+fn Workbench.enter_comment(self, length: Length, line: Str, now: Moment) -> Reply {
+  form: Form = if @posting is some(posting) { posting.form(length, now) } else { :lines }
+  silence = Silence.of(@matchers, length, read_comment(line), form)
+  :finish(silence else panic("no duration is accepted for matchers that are too broad"))
+}
+
 fn Workbench.run(edit self, command: Command, argument: Str) -> Reply {
-  proved require @stage is :adding or (@stage is :timing and command is :undo)
+  proved require @stage is :adding or (@stage is :timing and command is :undo) or command is :quit
+
+  if not command.takes_number() and not argument.is_empty() {
+    fail Refusal { message: "nothing goes after {command.word()}" }
+  }
 
   match command {
     :revise => {
@@ -275,7 +297,6 @@ fn Workbench.run(edit self, command: Command, argument: Str) -> Reply {
       @change(at, at + 1, [])
       :preview
     }
-    _ if not argument.is_empty() => fail Refusal { message: "nothing goes after {command.word()}" }
     :undo => {
       @undo()
       :preview
