@@ -8,15 +8,41 @@ import ./matchers { Matcher, Operator }
 import ./silences
 import ./syntax
 
-const example: [u8] = embed "../examples/alerts.json"
+fn json_list(items: [Text]) -> Text { "[{items.join(", ")}]" }
+
+// The five alerts that README.md uses.
+const example_alerts: [u8] = embed "../examples/alerts.json"
 const greeting = "Loaded 5 firing alerts. Type a matcher such as service=billing, or help.\n"
 
-fn with_tool(scene: fn()) {
-  files: List<(Str, [u8])> = [("alerts", example), ("flat", `[{"host": "db-1"}]`.bytes)]
-  scenarios.run(main, autostart: false, files: files, scene)
-}
+const billing_alerts: Text = json_list([
+  `{"labels": {"service": "billing", "zone": "east", "host": "db-1"}}`,
+  `{"labels": {"service": "billing", "zone": "west", "host": "db-2"}}`,
+  `{"labels": {"service": "billing", "host": "db-3"}}`,
+])
 
-fn piped(lines: [Text]) -> CommandResult { run_command("alerts", input: lines.join("\n")) }
+const billing_and_search_alerts: Text = json_list([
+  `{"labels": {"service": "billing", "zone": "east", "host": "db-1"}}`,
+  `{"labels": {"service": "billing", "zone": "west", "host": "db-2"}}`,
+  `{"labels": {"service": "billing", "host": "db-3"}}`,
+  `{"labels": {"service": "search", "zone": "west", "host": "web-1"}}`,
+])
+
+const instance_alerts: Text = json_list([
+  `{"labels": {"service": "billing", "zone": "east", "instance": "db-1.prod:9100"}}`,
+  `{"labels": {"service": "billing", "zone": "west", "instance": "db-1.prod:9187"}}`,
+  `{"labels": {"service": "billing", "instance": "db-10.prod:9100"}}`,
+])
+
+// Runs the scene on a machine that has the program, and no files yet.
+fn with_tool(scene: fn()) { scenarios.run(main, autostart: false, scene) }
+
+// Pipes the lines in while these alerts are firing, with `old_silence` in old.json. The test runs
+// both with and without a line break after the last line.
+fn piped(firing: [u8], lines: [Text], options: Str = "", old_silence: Str = "") -> CommandResult {
+  scenarios.write_file("alerts", firing)
+  scenarios.write_file("old.json", old_silence)
+  run_command("{options} alerts", input: lines.join("\n") + each("\n", ""))
+}
 
 test "a line of matchers is followed by a preview" with scenarios {
   expected = """
@@ -37,18 +63,19 @@ test "a line of matchers is followed by a preview" with scenarios {
     """
 
   with_tool(() => {
-    expect piped(["service=billing, zone!=east, host^=db-"])
+    expect piped(example_alerts, ["service=billing, zone!=east, host^=db-"])
       == CommandResult { exit_code: 1, stderr: greeting + expected }
   })
 }
 
 test "a script stops at its first mistake" with scenarios {
   with_tool(() => {
-    expect piped(["", "host db-1", "show"]) == CommandResult {
+    expect piped(example_alerts, ["", "host db-1", "show"]) == CommandResult {
       exit_code: 1,
       stderr: greeting + "silence: line 2: expected =, != or ^= after the label name\n",
     }
 
+    scenarios.write_file("alerts", example_alerts)
     expect run_command("alerts", input: [0xff]) == CommandResult {
       exit_code: 1,
       stderr: greeting + "silence: line 1: the line isn't UTF-8\n",
@@ -60,7 +87,7 @@ test "help lists the commands, and quit leaves" with scenarios {
   with_tool(() => {
     help = commands.help().join("\n")
     expect help.contains("\n  undo ")
-    expect piped(["help", "quit", "show"]) == CommandResult {
+    expect piped(example_alerts, ["help", "quit", "show"]) == CommandResult {
       exit_code: 1,
       stderr: "{greeting}{help}\nsilence: no silence was written\n",
     }
@@ -69,6 +96,7 @@ test "help lists the commands, and quit leaves" with scenarios {
 
 test "alerts that can't be loaded are reported" with scenarios {
   with_tool(() => {
+    scenarios.write_file("flat", `[{"host": "db-1"}]`)
     expect run_command("x")
       == CommandResult { exit_code: 2, stderr: "silence: \"x\": no such file or folder\n" }
     expect run_command("flat") == CommandResult {
@@ -90,6 +118,7 @@ test "an alert whose labels are null is reported, with no advice for a programme
 
 test "a wrong command line exits with 2" with scenarios {
   with_tool(() => {
+    scenarios.write_file("alerts", example_alerts)
     outcome = run_command(each("", "alerts alerts", "alerts --force"))
     expect (outcome.exit_code, outcome.stdout) == (2, "")
   })
@@ -100,22 +129,24 @@ test "only the silence goes to standard output, and its matchers can be entered 
   with_tool(() => {
     written = `service="site search", zone!=east`
     expected = "matchers: {written}\nduration: 2h0m0s\ncomment: reindexing\n"
-    first = piped([`service = "site search"`, "zone!=east", "done", "2h", "reindexing"])
+    first =
+      piped(example_alerts, [`service = "site search"`, "zone!=east", "done", "2h", "reindexing"])
     expect (first.exit_code, first.stdout) == (0, expected)
-    expect piped([written, "done", "2h0m0s", "reindexing"]).stdout == expected
+    expect piped(example_alerts, [written, "done", "2h0m0s", "reindexing"]).stdout == expected
   })
 }
 
 test "input that ends early writes nothing" with scenarios {
   with_tool(() => {
     lines: List<Text> = ["host=db-1", "done", "2h"]
-    outcome = piped(lines[..each(0..=3)])
+    outcome = piped(example_alerts, lines[..each(0..=3)])
     expect (outcome.exit_code, outcome.stdout) == (1, "")
   })
 }
 
 test "Ctrl-C stops a script, and writes nothing" with scenarios {
   with_tool(() => {
+    scenarios.write_file("alerts", example_alerts)
     app = start_command("alerts")
     app.type_text("host=db-1\ndone\n1h\n")
     expect becomes_true(1s, () => app.stderr().contains("Mutes"))
@@ -126,6 +157,7 @@ test "Ctrl-C stops a script, and writes nothing" with scenarios {
 
 test "a silence that can't be written is shown" with scenarios {
   with_tool(() => {
+    scenarios.write_file("alerts", example_alerts)
     process = start_command("alerts", piped_input: "a=1\ndone\n1h\nwhy\n".bytes)
     process.close_output()
     expect process.wait_for_exit(1m) == 3
@@ -250,9 +282,8 @@ test "matches a simple model" (firing: List<Labels>, steps: List<Step>) with sce
 
   written = "matchers: {rules.map(rule => rule.typed()).join(", ")}\nduration: 5m0s\ncomment: c\n"
   with_tool(() => {
-    alerts_json = List.filled_by(firing.size, id => firing[id].json(id)).join(",")
-    scenarios.write_file("alerts", "[{alerts_json}]")
-    outcome = piped(lines + ["done", "5m", "c"])
+    alerts_json = json_list(List.filled_by(firing.size, id => firing[id].json(id)))
+    outcome = piped(alerts_json, lines + ["done", "5m", "c"])
     expect outcome.stderr.cut('\n').1 == shown  // All that follows the greeting.
     expect (outcome.exit_code, outcome.stdout) == if is_refused { (1, "") } else { (0, written) }
   })
@@ -277,15 +308,17 @@ fn press(app: HostProcess, keys: Str, ending: Str) {
   expect screen(app).last_bytes(ending.size) == ending
 }
 
-fn start_on_terminal() -> HostProcess {
-  app = start_command("alerts", has_piped_output: true, has_terminal: true)
+// Returns once the first prompt is on the screen.
+fn start_on_terminal(firing: [u8], options: Str = "") -> HostProcess {
+  scenarios.write_file("alerts", firing)
+  app = start_command("{options} alerts", has_piped_output: true, has_terminal: true)
   press(app, "", "matcher>")
   app
 }
 
 test "on a terminal, a matcher is corrected, edited and recalled in place" with scenarios {
   with_tool(() => {
-    app = start_on_terminal()
+    app = start_on_terminal(example_alerts)
     press(app, "host\r", "matcher> host\n         expected =, != or ^= after the label name")
     press(app, "=db-1\r", "Mutes 1 of 5 firing alerts.\nmatcher>")
     press(app, "edit 1\r", "edit 1> host=db-1")
@@ -302,7 +335,7 @@ test "on a terminal, a matcher is corrected, edited and recalled in place" with 
 
 test "Tab completes a name and then a value" with scenarios {
   with_tool(() => {
-    app = start_on_terminal()
+    app = start_on_terminal(example_alerts)
     press(app, "svc\t", "matcher> service")
     press(app, "=sea\t", `matcher> service="site search"`)
     press(app, "\r", "Mutes 1 of 5 firing alerts.\nmatcher>")
@@ -311,17 +344,16 @@ test "Tab completes a name and then a value" with scenarios {
 
 test "in the editor, Tab after remove or edit is a space, unless a label fits" with scenarios {
   with_tool(() => {
-    app = start_on_terminal()
+    app = start_on_terminal(example_alerts)
     press(app, "a=1, b=2\rremove\t1\r", "1. b=2\nMutes 0 of 5 firing alerts.\nmatcher>")
     press(app, "edit\t1\r", "edit 1> b=2")
-    scenarios.write_file("alerts", `[{"labels": {"editor": "vi"}}]`)
-    press(start_on_terminal(), "edit\t", "matcher> editor")
+    press(start_on_terminal(`[{"labels": {"editor": "vi"}}]`), "edit\t", "matcher> editor")
   })
 }
 
 test "Tab puts no label in a comment" with scenarios {
   with_tool(() => {
-    app = start_on_terminal()
+    app = start_on_terminal(example_alerts)
     press(app, "host=db-1\r", "alerts.\nmatcher>")
     press(app, "done\r", "duration>")
     press(app, "1h\r", "comment>")
@@ -333,7 +365,7 @@ test "Tab puts no label in a comment" with scenarios {
 
 test "Ctrl-C backs out of a question, and Ctrl-D leaves" with scenarios {
   with_tool(() => {
-    app = start_on_terminal()
+    app = start_on_terminal(example_alerts)
     press(app, "host=db-1\r", "alerts.\nmatcher>")
     press(app, "edit 1\r", "edit 1> host=db-1")
     press(app, "0{control_c}", "\nmatcher>")
@@ -345,14 +377,9 @@ test "Ctrl-C backs out of a question, and Ctrl-D leaves" with scenarios {
   })
 }
 
-fn with_terminal(can_edit: Bool, scene: fn(HostProcess)) {
-  scenarios.run(
-    main,
-    autostart: false,
-    settings: [if can_edit { "TERM=xterm" } else { "TERM=dumb" }],
-    files: [("alerts", example)],
-    () => scene(start_on_terminal()),
-  )
+fn with_terminal(firing: [u8], can_edit: Bool, scene: fn(HostProcess)) {
+  term = if can_edit { "TERM=xterm" } else { "TERM=dumb" }
+  scenarios.run(main, autostart: false, settings: [term], () => scene(start_on_terminal(firing)))
 }
 
 // The editor reads Ctrl-C as a key. Without one, the terminal sends a signal.
@@ -362,7 +389,7 @@ fn press_control_c(app: HostProcess, can_edit: Bool) {
 }
 
 test "a terminal that can't edit gets plain prompts, and survives a mistake" with scenarios {
-  with_terminal(can_edit: false, app => {
+  with_terminal(example_alerts, can_edit: false, app => {
     press(app, "host\n", "after the label name\nmatcher>")
     press(app, "host=db-1\n", "Mutes 1 of 5 firing alerts.\nmatcher>")
     app.type_text("quit\n")
@@ -371,7 +398,7 @@ test "a terminal that can't edit gets plain prompts, and survives a mistake" wit
 }
 
 test "Ctrl-C backs out on a terminal that can't edit, too" with scenarios {
-  with_terminal(can_edit: false, app => {
+  with_terminal(example_alerts, can_edit: false, app => {
     press(app, "host=db-1\n", "alerts.\nmatcher>")
     press(app, "done\n", "duration>")
     press_control_c(app, can_edit: false)
@@ -394,7 +421,7 @@ type Detours = List<Detour> where it.size <= 8  // `screen` replays all the outp
 
 test "on any terminal, no mistake or Ctrl-C loses a matcher" (can_edit: Bool, detours: Detours)
     with scenarios {
-  with_terminal(can_edit, app => {
+  with_terminal(example_alerts, can_edit, app => {
     var typed: List<Text> = ["host=db-1"]
     press(app, "host=db-1\r", "alerts.\nmatcher>")
     for detour in detours {
@@ -445,7 +472,7 @@ fn silence_text(matchers: Str) -> Text { "matchers: {matchers}\nduration: 1h0m0s
 test "a written matcher survives being piped in, and being previewed" with scenarios {
   written = fragile_matcher(each(fragile))
   with_tool(() => {
-    outcome = piped([written, "done", "1h", "c"])
+    outcome = piped(example_alerts, [written, "done", "1h", "c"])
     expect outcome.stdout == silence_text(written)
     expect outcome.stderr.contains("\n  1. {written}\n")
   })
@@ -454,7 +481,7 @@ test "a written matcher survives being piped in, and being previewed" with scena
 test "a written matcher survives being pasted, and an edit that changes nothing" with scenarios {
   written = fragile_matcher(each(fragile))
   with_tool(() => {
-    app = start_on_terminal()
+    app = start_on_terminal(example_alerts)
     press(app, "{paste(written)}\r", "alerts.\nmatcher>")
     app.type_text("edit 1\r")
     expect becomes_true(1s, () => screen(app).contains("edit 1>"))
@@ -466,18 +493,6 @@ test "a written matcher survives being pasted, and an edit that changes nothing"
   })
 }
 
-// Pipes the lines in while billing's alerts are firing, and then these others.
-fn piped_to_billing(lines: [Text], others: [Text] = []) -> CommandResult {
-  billing: List<Text> = [
-    `{"labels": {"service": "billing", "zone": "east", "host": "db-1"}}`,
-    `{"labels": {"service": "billing", "zone": "west", "host": "db-2"}}`,
-    `{"labels": {"service": "billing", "host": "db-3"}}`,
-  ]
-
-  scenarios.write_file("alerts", "[{(billing + others).join(", ")}]")
-  piped(lines + [""])
-}
-
 test "a matcher that only looks right is refused" with scenarios {
   (typed, message) = each(
     ("service=billing, zone!=east|west", "line 1: there are no patterns"),
@@ -486,7 +501,7 @@ test "a matcher that only looks right is refused" with scenarios {
   )
 
   with_tool(() => {
-    outcome = piped_to_billing([typed, "done", "1h", "why"])
+    outcome = piped(billing_alerts, [typed, "done", "1h", "why"])
     expect (outcome.exit_code, outcome.stdout) == (1, "")
     expect outcome.stderr.contains("silence: {message}")
   })
@@ -494,7 +509,7 @@ test "a matcher that only looks right is refused" with scenarios {
 
 test "a letter straight after a closing quote is pointed out" with scenarios {
   with_tool(() => {
-    outcome = piped_to_billing([`service="site search"x`, "done", "1h", "why"])
+    outcome = piped(billing_alerts, [`service="site search"x`, "done", "1h", "why"])
     expect (outcome.exit_code, outcome.stdout) == (1, "")
     expect outcome.stderr.contains("silence: line 1: x comes straight after a closing quote")
   })
@@ -503,7 +518,7 @@ test "a letter straight after a closing quote is pointed out" with scenarios {
 test "in quotes, a bar, a backtick and a curly quote mean themselves" with scenarios {
   quoted = "route=\"a|b\", note!=\"it’s\", cmd^=\"`ls`\""
   with_tool(() => {
-    outcome = piped_to_billing(["{quoted}, zone=\"östra\"", "done", "1h", "c"])
+    outcome = piped(billing_alerts, ["{quoted}, zone=\"östra\"", "done", "1h", "c"])
     expect (outcome.exit_code, outcome.stdout) == (0, silence_text("{quoted}, zone=östra"))
   })
 }
@@ -511,9 +526,15 @@ test "in quotes, a bar, a backtick and a curly quote mean themselves" with scena
 test "an invisible character is previewed and written as a code" with scenarios {
   typed = "service=billing, zone!=\"east\u{200b}\", \"tag\u{e0041}\"!=\"❤\u{fe0f}\""
   written = `service=billing, zone!="east\u200b", "tag\U000e0041"!="❤\ufe0f"`
-  hyphenated = `{"labels": {"service": "billing", "zone": "we\u00adst"}}`
+  firing = json_list([
+    `{"labels": {"service": "billing", "zone": "east", "host": "db-1"}}`,
+    `{"labels": {"service": "billing", "zone": "west", "host": "db-2"}}`,
+    `{"labels": {"service": "billing", "host": "db-3"}}`,
+    `{"labels": {"service": "billing", "zone": "we\u00adst"}}`,
+  ])
+
   with_tool(() => {
-    outcome = piped_to_billing([typed, "done", "1h", "c"], [hyphenated])
+    outcome = piped(firing, [typed, "done", "1h", "c"])
     expect (outcome.exit_code, outcome.stdout) == (0, silence_text(written))
     expect outcome.stderr.contains(`zone="we\u00adst"`)
   })
@@ -522,7 +543,7 @@ test "an invisible character is previewed and written as a code" with scenarios 
 const dropped = "What was typed or pasted after that line was dropped."
 
 test "at a plain prompt, a paste stops at its mistake" with scenarios {
-  with_terminal(can_edit: false, app => {
+  with_terminal(example_alerts, can_edit: false, app => {
     press(app, "service=billing\nzone!east\ndone\n1h\nwhy\n", "label name\n{dropped}\nmatcher>")
     app.type_text("zone!=east\ndone\n1h\nc\n")  // A paste with no mistake runs to its end.
     expect (app.wait_for_exit(1s), app.stdout()) == (0, silence_text("service=billing, zone!=east"))
@@ -532,7 +553,7 @@ test "at a plain prompt, a paste stops at its mistake" with scenarios {
 test "in the line editor, a paste stops at its mistake, which stays to be corrected"
     with scenarios {
   margin = " ".repeat(9)
-  with_terminal(can_edit: true, app => {
+  with_terminal(example_alerts, can_edit: true, app => {
     press(
       app,
       "service=billing\rhostdb-1\rzone!=east\rdone\r1h\rwhy\r",
@@ -575,7 +596,7 @@ test "whatever waits behind a refused line, at any question, makes no difference
 
   lead = "host=db-1\n" + question.lines.map(line => "{line}\n").join("")
   refused: List<u8> = if is_text or can_edit { copy mistake.bytes } else { [0xff] }
-  with_terminal(can_edit, app => {
+  with_terminal(example_alerts, can_edit, app => {
     app.type_bytes(concat([lead, refused, "\n", waiting.map(item => item.keys).join("")]))
     _ = tasks.sleep(1s)  // The same prompt is on the screen before the mistake is read.
     if can_edit {
@@ -600,7 +621,7 @@ test "on any terminal, input that ends in mid-line doesn't enter that line" (
   answer: Waiting,
 ) with scenarios {
   lead = "host=db-1\n" + question.lines.map(line => "{line}\n").join("")
-  with_terminal(can_edit, app => {
+  with_terminal(example_alerts, can_edit, app => {
     app.type_text(lead + answer.keys.trim_end())
     _ = tasks.sleep(1s)
     size = app.terminal_output().size
@@ -616,7 +637,7 @@ test "on any terminal, input that ends in mid-line doesn't enter that line" (
 
 test "at a plain prompt, a line of over 4,000 bytes is refused" with scenarios {
   longest = "a=" + "é".repeat(1999)
-  with_terminal(can_edit: false, app => {
+  with_terminal(example_alerts, can_edit: false, app => {
     press(app, "{longest}x\ndone\n", "may have cut it: use shorter ones\n{dropped}\nmatcher>")
     app.type_text("{longest}\ndone\n1h\nc\n")
     expect (app.wait_for_exit(1s), app.stdout()) == (0, silence_text(longest))
@@ -627,7 +648,7 @@ test "a long line that's piped in is taken whole" with scenarios {
   spared = List.filled_by(300, n => "host!=db-{n.zero_pad(4)}").join(", ")
   line = "service=billing, {spared}, zone!=east"
   with_tool(() => {
-    outcome = piped_to_four([line, "done", "1h", "c"])
+    outcome = piped(billing_and_search_alerts, [line, "done", "1h", "c"])
     expect (outcome.exit_code, outcome.stdout) == (0, silence_text(line))
     expect outcome.stderr.contains("Mutes 2 of 4")
   })
@@ -640,7 +661,7 @@ test "a comment that hides what it says is refused" with scenarios {
   )
 
   with_tool(() => {
-    outcome = piped_to_billing(["host=db-1", "done", "1h", comment])
+    outcome = piped(billing_alerts, ["host=db-1", "done", "1h", comment])
     expect (outcome.exit_code, outcome.stdout) == (1, "")
     expect outcome.stderr.ends_with("silence: line 4: {message}\n")
   })
@@ -649,23 +670,10 @@ test "a comment that hides what it says is refused" with scenarios {
 test "a direction mark beside visible text is written unchanged" with scenarios {
   comment = "שדרוג\u{200f} db-1"
   with_tool(() => {
-    outcome = piped_to_billing(["host=db-1", "done", "1h", comment])
+    outcome = piped(billing_alerts, ["host=db-1", "done", "1h", comment])
     expect (outcome.exit_code, outcome.stdout)
       == (0, "matchers: host=db-1\nduration: 1h0m0s\ncomment: {comment}\n")
   })
-}
-
-// Runs the command while three instances' alerts are firing, with this silence in old.json.
-fn exchange(options: Str, lines: [Text], old_silence: Str = "") -> CommandResult {
-  instances: List<Text> = [
-    `{"labels": {"service": "billing", "zone": "east", "instance": "db-1.prod:9100"}}`,
-    `{"labels": {"service": "billing", "zone": "west", "instance": "db-1.prod:9187"}}`,
-    `{"labels": {"service": "billing", "instance": "db-10.prod:9100"}}`,
-  ]
-
-  scenarios.write_file("alerts", "[{instances.join(", ")}]")
-  scenarios.write_file("old.json", old_silence)
-  run_command("{options} alerts", input: (lines + [""]).join("\n"))
 }
 
 // The same matchers, as they're typed and in a line of JSON.
@@ -701,7 +709,7 @@ const last_week = """
 
 test "a loaded silence gets its own duration and comment" with scenarios {
   with_tool(() => {
-    outcome = exchange("--from old.json", ["done", "1h", "again"], awkward_json)
+    outcome = piped(instance_alerts, ["done", "1h", "again"], "--from old.json", awkward_json)
     expect (outcome.exit_code, outcome.stdout)
       == (0, "matchers: {awkward_matchers}\nduration: 1h0m0s\ncomment: again\n")
     expect outcome.stderr.contains("Mutes 0 of 3")
@@ -711,8 +719,8 @@ test "a loaded silence gets its own duration and comment" with scenarios {
 test "loaded matchers are previewed, and then behave as if typed" with scenarios {
   lines = each<List<Text>>([], ["edit 3", "zone!=east", "remove 1", "a=", "done", "1h", "c"])
   with_tool(() => {
-    expect exchange("--from old.json", lines, last_week)
-      == exchange("", ["service=billing, instance^=db-1., zone!=west"] + lines)
+    expect piped(instance_alerts, lines, "--from old.json", last_week)
+      == piped(instance_alerts, ["service=billing, instance^=db-1., zone!=west"] + lines)
   })
 }
 
@@ -720,7 +728,7 @@ test "on a terminal, the preview of loaded matchers comes before the first quest
     with scenarios {
   with_tool(() => {
     scenarios.write_file("old.json", last_week)
-    app = start_command("--from old.json alerts", has_piped_output: true, has_terminal: true)
+    app = start_on_terminal(example_alerts, "--from old.json")
     press(app, "", "3. zone!=west\nMutes 0 of 5 firing alerts.\nmatcher>")
     press(app, "edit 2\r", "edit 2> instance^=db-1.")
   })
@@ -731,7 +739,7 @@ const broad_silence: Text = `{"matchers": [{"name": "zone", "value": ".*", "isRe
 
 test "done refuses loaded matchers that are too broad" with scenarios {
   with_tool(() => {
-    outcome = exchange("--from old.json", ["done", "1h", "why"], broad_silence)
+    outcome = piped(instance_alerts, ["done", "1h", "why"], "--from old.json", broad_silence)
     expect (outcome.exit_code, outcome.stdout) == (1, "")
     expect outcome.stderr.ends_with("silence: line 1: {silences.too_broad_message}\n")
   })
@@ -749,7 +757,7 @@ test "a silence that can't be loaded exits with 2 before any question" with scen
   )
 
   with_tool(() => {
-    outcome = exchange(options, ["done", "1h", "why"], old_silence)
+    outcome = piped(instance_alerts, ["done", "1h", "why"], options, old_silence)
     expect (outcome.exit_code, outcome.stdout) == (2, "")
     expect outcome.stderr.starts_with("silence: {message}")
   })
@@ -769,17 +777,18 @@ test "with --json, the silence is one line for Alertmanager" with scenarios {
     "db upgrade",
   ]
   with_tool(() => {
-    outcome = exchange("--json --author oncall --start 2099-01-08T00:15:00+01:00", lines)
+    outcome =
+      piped(instance_alerts, lines, "--json --author oncall --start 2099-01-08T00:15:00+01:00")
     expect (outcome.exit_code, outcome.stdout) == (0, expected + "\n")
     expect outcome.stderr.contains("Mutes 1 of 3")
-    expect outcome.stderr == exchange("", lines).stderr
+    expect outcome.stderr == piped(instance_alerts, lines).stderr
   })
 }
 
 test "the JSON escapes what it has to, and the author is trimmed" with scenarios {
   options = `--json --author ' night "shift" ' --start 2096-02-28T12:00:00Z`
   with_tool(() => {
-    outcome = exchange(options, [awkward_matchers, "done", "2d", "a\u{200f} b\\c"])
+    outcome = piped(instance_alerts, [awkward_matchers, "done", "2d", "a\u{200f} b\\c"], options)
     expect (outcome.exit_code, outcome.stdout) == (0, awkward_json)
   })
 }
@@ -793,7 +802,7 @@ test "last week's silence is changed and written as a new one" with scenarios {
       + `"createdBy":"oncall","comment":"this week"}`
   lines: List<Text> = ["edit 3", "zone!=east", "remove 1", "done", "45m", "this week"]
   with_tool(() => {
-    outcome = exchange(options, lines, last_week)
+    outcome = piped(instance_alerts, lines, options, last_week)
     expect (outcome.exit_code, outcome.stdout) == (0, expected + "\n")
     expect outcome.stderr.contains("3. zone!=west")
   })
@@ -810,7 +819,8 @@ test "with --json, a script stops at what Alertmanager would reject" with scenar
   )
 
   with_tool(() => {
-    outcome = exchange("--json --author oncall {options}", [typed, "why"], old_silence)
+    outcome =
+      piped(instance_alerts, [typed, "why"], "--json --author oncall {options}", old_silence)
     expect (outcome.exit_code, outcome.stdout) == (1, "")
     expect outcome.stderr.contains("\nsilence: {message}")
   })
@@ -831,7 +841,7 @@ test "options that are wrong or don't go together exit with 2 before any questio
   )
 
   with_tool(() => {
-    outcome = exchange(options, ["a=1", "done", "1h", "why"])
+    outcome = piped(instance_alerts, ["a=1", "done", "1h", "why"], options)
     expect (outcome.exit_code, outcome.stdout) == (2, "")
     expect outcome.stderr.starts_with("silence: {message}")
   })
@@ -842,12 +852,7 @@ fn set_clock(now: Str) { scenarios.move_clock(moment(now) - Clock.now()) }
 // Sets the program's clock, and answers on a terminal up to the duration.
 fn ask_for_duration(options: Str, now: Str) -> HostProcess {
   set_clock(now)
-  app = start_command(
-    "--json --author a {options} alerts",
-    has_piped_output: true,
-    has_terminal: true,
-  )
-  press(app, "", "matcher>")
+  app = start_on_terminal(example_alerts, "--json --author a {options}")
   press(app, "host=db-1\r", "alerts.\nmatcher>")
   press(app, "done\r", "duration>")
   app
@@ -884,21 +889,8 @@ test "on a terminal, a silence that's already over is given another duration" wi
   })
 }
 
-// Pipes the lines in while billing's alerts and one of search's are firing.
-fn piped_to_four(lines: [Text], options: Str = "") -> CommandResult {
-  firing: List<Text> = [
-    `{"labels": {"service": "billing", "zone": "east", "host": "db-1"}}`,
-    `{"labels": {"service": "billing", "zone": "west", "host": "db-2"}}`,
-    `{"labels": {"service": "billing", "host": "db-3"}}`,
-    `{"labels": {"service": "search", "zone": "west", "host": "web-1"}}`,
-  ]
-
-  old_silence = `{"matchers": [{"name": "host", "value": "db-.*", "isRegex": true}, `
-    + `{"name": "zone", "value": "east", "isRegex": false, "isEqual": false}]}`
-  scenarios.write_file("alerts", "[{firing.join(", ")}]")
-  scenarios.write_file("old.json", old_silence)
-  run_command("{options} alerts", input: (lines + [""]).join("\n"))
-}
+const db_silence: Text = `{"matchers": [{"name": "host", "value": "db-.*", "isRegex": true}, `
+  + `{"name": "zone", "value": "east", "isRegex": false, "isEqual": false}]}`
 
 test "undo takes back a pasted line, an edit or a removal, and previews the result" with scenarios {
   (typed, matchers, total) = each(
@@ -921,15 +913,16 @@ test "undo takes back a pasted line, an edit or a removal, and previews the resu
   )
 
   with_tool(() => {
-    outcome = piped_to_four([typed, "done", "1h", "c"])
+    outcome = piped(billing_and_search_alerts, [typed, "done", "1h", "c"])
     expect (outcome.exit_code, outcome.stdout) == (0, silence_text(matchers))
     expect outcome.stderr.ends_with("{total} firing alerts.\n")
   })
 }
 
 test "undo can be a label, and a comment" with scenarios {
+  lines: List<Text> = ["undo=yes", "undo != no", "host=db-1", "undo", "done", "1h", "undo"]
   with_tool(() => {
-    outcome = piped_to_four(["undo=yes", "undo != no", "host=db-1", "undo", "done", "1h", "undo"])
+    outcome = piped(billing_and_search_alerts, lines)
     expect (outcome.exit_code, outcome.stdout)
       == (0, "matchers: undo=yes, undo!=no\nduration: 1h0m0s\ncomment: undo\n")
   })
@@ -943,7 +936,7 @@ test "quit leaves at the duration and comment questions" with scenarios {
   )
 
   with_tool(() => {
-    outcome = piped_to_four(["service=billing", "done", typed], options)
+    outcome = piped(billing_and_search_alerts, ["service=billing", "done", typed], options)
     expect (outcome.exit_code, outcome.stdout) == (1, "")
     expect outcome.stderr.ends_with("alerts.\nsilence: no silence was written\n")
   })
@@ -951,7 +944,7 @@ test "quit leaves at the duration and comment questions" with scenarios {
 
 test "a comment can begin with quit, and a script's last line needs no line break" with scenarios {
   with_tool(() => {
-    outcome = piped(["service=billing", "done", "1h", "quit paging"])
+    outcome = piped(example_alerts, ["service=billing", "done", "1h", "quit paging"])
     expect (outcome.exit_code, outcome.stdout)
       == (0, "matchers: service=billing\nduration: 1h0m0s\ncomment: quit paging\n")
   })
@@ -960,7 +953,7 @@ test "a comment can begin with quit, and a script's last line needs no line brea
 test "a tab can follow remove or edit" with scenarios {
   typed = "service=billing, host=db-1, zone=east\nremove\t2\nedit\t2\nzone!=east\nremove\t="
   with_tool(() => {
-    outcome = piped_to_four([typed, "done", "1h", "c"])
+    outcome = piped(billing_and_search_alerts, [typed, "done", "1h", "c"])
     expect (outcome.exit_code, outcome.stdout)
       == (0, silence_text(`service=billing, zone!=east, remove=""`))
     expect outcome.stderr.contains("Mutes 2 of 4")
@@ -973,8 +966,9 @@ test "undo brings back a loaded matcher" with scenarios {
     + `{"name":"zone","value":"east","isRegex":false,"isEqual":false}],`
     + `"startsAt":"2099-01-07T21:00:00Z","endsAt":"2099-01-07T23:00:00Z",`
     + `"createdBy":"oncall","comment":"db upgrade"}`
+  lines: List<Text> = ["remove 2", "undo", "done", "2h", "db upgrade"]
   with_tool(() => {
-    outcome = piped_to_four(["remove 2", "undo", "done", "2h", "db upgrade"], options)
+    outcome = piped(billing_and_search_alerts, lines, options, db_silence)
     expect (outcome.exit_code, outcome.stdout) == (0, expected + "\n")
   })
 }
@@ -986,7 +980,7 @@ test "a script stops at an undo that's refused" with scenarios {
   )
 
   with_tool(() => {
-    outcome = piped_to_four([typed, "done", "1h", "why"], options)
+    outcome = piped(billing_and_search_alerts, [typed, "done", "1h", "why"], options, db_silence)
     expect (outcome.exit_code, outcome.stdout) == (1, "")
     expect outcome.stderr.ends_with("silence: {message}\n")
   })
@@ -995,7 +989,7 @@ test "a script stops at an undo that's refused" with scenarios {
 test "after undo at the duration question, done needn't be repeated" with scenarios {
   typed = "host^=db-, zone!=east\nremove 2\nservice=search\ndone\nundo\nundo\n2h\ndb upgrade"
   with_tool(() => {
-    outcome = piped_to_four([typed])
+    outcome = piped(billing_and_search_alerts, [typed])
     expect (outcome.exit_code, outcome.stdout)
       == (0, "matchers: host^=db-, zone!=east\nduration: 2h0m0s\ncomment: db upgrade\n")
     expect outcome.stderr.ends_with("2. zone!=east\nMutes 2 of 4 firing alerts.\n")
@@ -1006,7 +1000,7 @@ test "undo at the duration question never lets a script mute everything" with sc
   (first, offer) = each(("", ""), ("zone!=east", "undo again, or "))
   lines: List<Text> = [first, "service=billing", "done", "undo", "1h", "why"]
   with_tool(() => {
-    outcome = piped_to_four(lines, each("", "--json --author oncall"))
+    outcome = piped(billing_and_search_alerts, lines, each("", "--json --author oncall"))
     expect (outcome.exit_code, outcome.stdout) == (1, "")
     expect outcome.stderr.ends_with(
       "5: {offer}go back to the matchers with Ctrl-C: {silences.too_broad_message}\n"
@@ -1016,7 +1010,7 @@ test "undo at the duration question never lets a script mute everything" with sc
 
 test "with nothing left to undo, a refused duration names Ctrl-C, and not undo" with scenarios {
   with_tool(() => {
-    outcome = piped_to_four(["host=db-1", "done", "undo", "2h", "why"])
+    outcome = piped(billing_and_search_alerts, ["host=db-1", "done", "undo", "2h", "why"])
     expect (outcome.exit_code, outcome.stdout) == (1, "")
     expect outcome.stderr.contains("Ctrl-C") and not outcome.stderr.contains("undo")
   })
@@ -1026,7 +1020,7 @@ test "with nothing left to undo, a refused duration names Ctrl-C, and not undo" 
 test "on any terminal, each undo takes back one change, whatever was refused or given up"
     with scenarios {
   can_edit = each(true, false)
-  with_terminal(can_edit, app => {
+  with_terminal(example_alerts, can_edit, app => {
     for line in ["host^=db-", "zone!=east", "zone=west"] {
       press(app, "{line}\r", "alerts.\nmatcher>")
     }
