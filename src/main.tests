@@ -1,44 +1,29 @@
-// These tests run the real main on a simulated machine.
+// These tests run the real main on a simulated machine. Some subjects have a file in runs/.
 import json
 import tasks
 import extra/tui
-import server/scenarios { HostProcess, becomes_true, CommandResult, run_command, start_command }
+import server/scenarios { CommandResult, HostProcess, becomes_true, run_command, start_command }
 import ./helpers { moment }
-import ./matchers { Matcher, Operator }
+import ./matchers { Matcher }
+import ./runs/model { Rule }
+import ./runs/samples {
+  awkward_json, awkward_matchers, billing_alerts, billing_and_search_alerts, broad_silence,
+  db_silence, example_alerts, greeting, instance_alerts, json_list, last_week,
+}
 import ./silences
 import ./syntax
 
-fn json_list(items: [Text]) -> Text { "[{items.join(", ")}]" }
-
-// The five alerts that README.md uses.
-const example_alerts: [u8] = embed "../examples/alerts.json"
-const greeting = "Loaded 5 firing alerts. Type a matcher such as service=billing, or help.\n"
-
-const billing_alerts: Text = json_list([
-  `{"labels": {"service": "billing", "zone": "east", "host": "db-1"}}`,
-  `{"labels": {"service": "billing", "zone": "west", "host": "db-2"}}`,
-  `{"labels": {"service": "billing", "host": "db-3"}}`,
-])
-
-const billing_and_search_alerts: Text = json_list([
-  `{"labels": {"service": "billing", "zone": "east", "host": "db-1"}}`,
-  `{"labels": {"service": "billing", "zone": "west", "host": "db-2"}}`,
-  `{"labels": {"service": "billing", "host": "db-3"}}`,
-  `{"labels": {"service": "search", "zone": "west", "host": "web-1"}}`,
-])
-
-const instance_alerts: Text = json_list([
-  `{"labels": {"service": "billing", "zone": "east", "instance": "db-1.prod:9100"}}`,
-  `{"labels": {"service": "billing", "zone": "west", "instance": "db-1.prod:9187"}}`,
-  `{"labels": {"service": "billing", "instance": "db-10.prod:9100"}}`,
-])
-
 // Runs the scene on a machine that has the program, and no files yet.
-fn with_tool(scene: fn()) { scenarios.run(main, autostart: false, scene) }
+pub fn with_tool(scene: fn()) { scenarios.run(main, autostart: false, scene) }
 
 // Pipes the lines in while these alerts are firing, with `old_silence` in old.json. The test runs
 // both with and without a line break after the last line.
-fn piped(firing: [u8], lines: [Text], options: Str = "", old_silence: Str = "") -> CommandResult {
+pub fn piped(
+  firing: [u8],
+  lines: [Text],
+  options: Str = "",
+  old_silence: Str = "",
+) -> CommandResult {
   scenarios.write_file("alerts", firing)
   scenarios.write_file("old.json", old_silence)
   run_command("{options} alerts", input: lines.join("\n") + each("\n", ""))
@@ -162,130 +147,6 @@ test "a silence that can't be written is shown" with scenarios {
     process.close_output()
     expect process.wait_for_exit(1m) == 3
     expect process.stderr().contains("comment: why\nsilence: the silence above wasn't written")
-  })
-}
-
-// Few names and values, so that matchers and labels often meet.
-type Name = a | b
-
-table Value | typed: Str | text: Str {
-  empty     | `""`       | ""
-  x         | "x"        | "x"
-  xy        | "xy"       | "xy"
-  y         | "y"        | "y"
-}
-
-data Rule { name: Name, operator: Operator, value: Value }
-data Labels { a: Value?, b: Value? }
-type Step = add(Rule) | replace(u8, Rule) | remove(u8) | undo
-
-fn Rule.typed(self) -> Text {
-  symbol = match @operator {
-    :equals => "="
-    :differs => "!="
-    :starts_with => "^="
-  }
-
-  "{@name.name}{symbol}{@value.typed}"
-}
-
-fn Rule.holds(self, labels: Labels) -> Bool {
-  actual = (if @name is :a { labels.a } else { labels.b }) else :empty
-  match @operator {
-    :equals => actual == @value
-    :differs => actual != @value
-    :starts_with => @value is :empty or actual == @value or (@value, actual) == (:x, :xy)
-  }
-}
-
-fn Labels.json(self, id: Int) -> Text {
-  var members = `"id": "` + "{id}\""
-  if @a is some(value) { members += ", \"a\": \"{value.text}\"" }
-  if @b is some(value) { members += ", \"b\": \"{value.text}\"" }
-  "\{\"labels\": \{{members}}}"
-}
-
-fn Labels.shown(self, id: Int) -> Text {
-  var line = ""
-  if @a is some(value) and value is not :empty { line += "a={value.text}, " }
-  if @b is some(value) and value is not :empty { line += "b={value.text}, " }
-  line + "id={id}"
-}
-
-fn is_too_broad(rules: [Rule]) -> Bool {
-  rules.all(rule => rule.holds(Labels { a: none, b: none }))
-}
-
-fn model_section(title: Str, items: [Text]) -> Text {
-  if items.is_empty() { return "{title}: none\n" }
-  "{title} ({items.size}):\n" + items.map(item => "  {item}\n").join("")
-}
-
-fn model_preview(rules: [Rule], firing: [Labels]) -> Text {
-  var muted = List<Text>(), left = List<Text>(), numbered = List<Text>()
-  for id, labels in firing {
-    edit list = if rules.all(rule => rule.holds(labels)) { muted } else { left }
-    list.push(labels.shown(id))
-  }
-
-  for at, rule in rules { numbered.push("{at + 1}. {rule.typed()}") }
-  noun = if firing.size == 1 { "alert" } else { "alerts" }
-  warning = if is_too_broad(rules) {
-    "Not ready: {silences.too_broad_message}.\n"
-  } else if left.is_empty() and not firing.is_empty() {
-    "Careful: that's every firing alert.\n"
-  } else {
-    ""
-  }
-
-  model_section("Would leave", left)
-    + model_section("Would mute", muted)
-    + model_section("Matchers", numbered)
-    + "Mutes {muted.size} of {firing.size} firing {noun}.\n{warning}"
-}
-
-test "matches a simple model" (firing: List<Labels>, steps: List<Step>) with scenarios {
-  var rules = List<Rule>(), lines: List<Text> = ["show"], shown = model_preview([], firing)
-  var earlier = List<List<Rule>>()
-  for step in steps {
-    before = copy rules
-    match step {
-      :undo => {
-        rules = earlier.pop() else continue
-        lines.push("undo")
-      }
-      :add(rule) => {
-        rules.push(rule)
-        lines.push(rule.typed())
-      }
-      _ if rules.is_empty() => continue
-      :replace(n, rule) => {
-        at = Int(n) % rules.size
-        rules[at] = rule
-        lines.append(["edit {at + 1}", rule.typed()])
-      }
-      :remove(n) => {
-        at = Int(n) % rules.size
-        _ = rules.remove(at)
-        lines.push("remove {at + 1}")
-      }
-    }
-
-    if step is not :undo and rules != before { earlier.push(before) }
-    shown += model_preview(rules, firing)
-  }
-
-  is_refused = is_too_broad(rules)
-  if is_refused {
-    shown += "silence: line {lines.size + 1}: {silences.too_broad_message}\n"
-  }
-
-  written = "matchers: {rules.map(rule => rule.typed()).join(", ")}\nduration: 5m0s\ncomment: c\n"
-  with_tool(() => {
-    alerts_json = json_list(List.filled_by(firing.size, id => firing[id].json(id)))
-    outcome = piped(alerts_json, lines + ["done", "5m", "c"])
-    expect outcome.stderr.cut('\n').1 == shown  // All that follows the greeting.
-    expect (outcome.exit_code, outcome.stdout) == if is_refused { (1, "") } else { (0, written) }
   })
 }
 
@@ -676,37 +537,6 @@ test "a direction mark beside visible text is written unchanged" with scenarios 
   })
 }
 
-// The same matchers, as they're typed and in a line of JSON.
-const awkward_matchers: Text = `path^="\\.+*?()|[]{}^$-/é", "a b"="db.*", `
-  + `note!="\"x\"\u000a\u200b\U000e0041🔥", zone^="", team=""`
-
-const awkward_json: Text = `{"matchers":[`
-  + `{"name":"path","value":"(?s)\\\\\\.\\+\\*\\?\\(\\)\\|\\[\\]\\{\\}\\^\\$-/é.*",`
-  + `"isRegex":true,"isEqual":true},`
-  + `{"name":"a b","value":"db.*","isRegex":false,"isEqual":true},`
-  + `{"name":"note","value":"\"x\"\u000a\u200b\udb40\udc41🔥","isRegex":false,"isEqual":false},`
-  + `{"name":"zone","value":"(?s).*","isRegex":true,"isEqual":true},`
-  + `{"name":"team","value":"","isRegex":false,"isEqual":true}],`
-  + `"startsAt":"2096-02-28T12:00:00Z","endsAt":"2096-03-01T12:00:00Z",`
-  + `"createdBy":"night \"shift\"","comment":"a\u200f b\\c"}`
-  + "\n"
-
-const last_week = """
-  \{
-   "id": "7d8eb77e",
-   "status": \{"state": "expired"},
-   "comment": "last week",
-   "createdBy": "dba",
-   "startsAt": "2026-12-31T21:00:00.000Z",
-   "endsAt": "2026-12-31T23:00:00.000Z",
-   "matchers": [
-    \{"isRegex": false, "name": "service", "value": "billing"},
-    \{"isEqual": true, "isRegex": true, "name": "instance", "value": "db-1\\\\..*"},
-    \{"isEqual": false, "isRegex": false, "name": "zone", "value": "west"}
-   ]
-  }
-  """
-
 test "a loaded silence gets its own duration and comment" with scenarios {
   with_tool(() => {
     outcome = piped(instance_alerts, ["done", "1h", "again"], "--from old.json", awkward_json)
@@ -733,9 +563,6 @@ test "on a terminal, the preview of loaded matchers comes before the first quest
     press(app, "edit 2\r", "edit 2> instance^=db-1.")
   })
 }
-
-const broad_silence: Text = `{"matchers": [{"name": "zone", "value": ".*", "isRegex": true}, `
-  + `{"name": "zone", "value": "east", "isRegex": false, "isEqual": false}]}`
 
 test "done refuses loaded matchers that are too broad" with scenarios {
   with_tool(() => {
@@ -888,9 +715,6 @@ test "on a terminal, a silence that's already over is given another duration" wi
     expect times_of(app) == ("2099-01-07T20:00:00Z", "2099-01-07T22:00:00Z")
   })
 }
-
-const db_silence: Text = `{"matchers": [{"name": "host", "value": "db-.*", "isRegex": true}, `
-  + `{"name": "zone", "value": "east", "isRegex": false, "isEqual": false}]}`
 
 test "undo takes back a pasted line, an edit or a removal, and previews the result" with scenarios {
   (typed, matchers, total) = each(
