@@ -1,14 +1,11 @@
 // These tests run the real main on a simulated machine. Some subjects have a file in runs/.
-import json
 import tasks
 import extra/tui
 import server/scenarios { CommandResult, HostProcess, becomes_true, run_command, start_command }
-import ./helpers { moment }
 import ./matchers { Matcher }
 import ./runs/model { Rule }
 import ./runs/samples {
-  awkward_json, awkward_matchers, billing_alerts, billing_and_search_alerts, broad_silence,
-  db_silence, example_alerts, greeting, instance_alerts, json_list, last_week,
+  billing_alerts, billing_and_search_alerts, db_silence, example_alerts, greeting, json_list,
 }
 import ./silences
 import ./syntax
@@ -79,36 +76,6 @@ test "help lists the commands, and quit leaves" with scenarios {
   })
 }
 
-test "alerts that can't be loaded are reported" with scenarios {
-  with_tool(() => {
-    scenarios.write_file("flat", `[{"host": "db-1"}]`)
-    expect run_command("x")
-      == CommandResult { exit_code: 2, stderr: "silence: \"x\": no such file or folder\n" }
-    expect run_command("flat") == CommandResult {
-      exit_code: 2,
-      stderr: "silence: that isn't a list of alerts: \"[0].labels\": is needed\n",
-    }
-  })
-}
-
-test "an alert whose labels are null is reported, with no advice for a programmer" with scenarios {
-  with_tool(() => {
-    scenarios.write_file("alerts", `[{"labels":null}]`)
-    expect run_command("alerts") == CommandResult {
-      exit_code: 2,
-      stderr: "silence: that isn't a list of alerts: \"[0].labels\": is null\n",
-    }
-  })
-}
-
-test "a wrong command line exits with 2" with scenarios {
-  with_tool(() => {
-    scenarios.write_file("alerts", example_alerts)
-    outcome = run_command(each("", "alerts alerts", "alerts --force"))
-    expect (outcome.exit_code, outcome.stdout) == (2, "")
-  })
-}
-
 test "only the silence goes to standard output, and its matchers can be entered again"
     with scenarios {
   with_tool(() => {
@@ -152,7 +119,7 @@ test "a silence that can't be written is shown" with scenarios {
 
 const up = "\u{1b}[A"
 const backspace = "\u{7f}"
-const control_c = "\u{3}"
+pub const control_c = "\u{3}"
 const control_d = "\u{4}"
 const control_u = "\u{15}"
 
@@ -163,14 +130,14 @@ fn screen(app: HostProcess) -> Text {
 }
 
 // Types the keys, and waits for the screen to end with the text.
-fn press(app: HostProcess, keys: Str, ending: Str) {
+pub fn press(app: HostProcess, keys: Str, ending: Str) {
   app.type_text(keys)
   _ = becomes_true(1s, () => screen(app).ends_with(ending))
   expect screen(app).last_bytes(ending.size) == ending
 }
 
 // Returns once the first prompt is on the screen.
-fn start_on_terminal(firing: [u8], options: Str = "") -> HostProcess {
+pub fn start_on_terminal(firing: [u8], options: Str = "") -> HostProcess {
   scenarios.write_file("alerts", firing)
   app = start_command("{options} alerts", has_piped_output: true, has_terminal: true)
   press(app, "", "matcher>")
@@ -534,185 +501,6 @@ test "a direction mark beside visible text is written unchanged" with scenarios 
     outcome = piped(billing_alerts, ["host=db-1", "done", "1h", comment])
     expect (outcome.exit_code, outcome.stdout)
       == (0, "matchers: host=db-1\nduration: 1h0m0s\ncomment: {comment}\n")
-  })
-}
-
-test "a loaded silence gets its own duration and comment" with scenarios {
-  with_tool(() => {
-    outcome = piped(instance_alerts, ["done", "1h", "again"], "--from old.json", awkward_json)
-    expect (outcome.exit_code, outcome.stdout)
-      == (0, "matchers: {awkward_matchers}\nduration: 1h0m0s\ncomment: again\n")
-    expect outcome.stderr.contains("Mutes 0 of 3")
-  })
-}
-
-test "loaded matchers are previewed, and then behave as if typed" with scenarios {
-  lines = each<List<Text>>([], ["edit 3", "zone!=east", "remove 1", "a=", "done", "1h", "c"])
-  with_tool(() => {
-    expect piped(instance_alerts, lines, "--from old.json", last_week)
-      == piped(instance_alerts, ["service=billing, instance^=db-1., zone!=west"] + lines)
-  })
-}
-
-test "on a terminal, the preview of loaded matchers comes before the first question"
-    with scenarios {
-  with_tool(() => {
-    scenarios.write_file("old.json", last_week)
-    app = start_on_terminal(example_alerts, "--from old.json")
-    press(app, "", "3. zone!=west\nMutes 0 of 5 firing alerts.\nmatcher>")
-    press(app, "edit 2\r", "edit 2> instance^=db-1.")
-  })
-}
-
-test "done refuses loaded matchers that are too broad" with scenarios {
-  with_tool(() => {
-    outcome = piped(instance_alerts, ["done", "1h", "why"], "--from old.json", broad_silence)
-    expect (outcome.exit_code, outcome.stdout) == (1, "")
-    expect outcome.stderr.ends_with("silence: line 1: {silences.too_broad_message}\n")
-  })
-}
-
-test "a silence that can't be loaded exits with 2 before any question" with scenarios {
-  repeated_dots = `{"matchers": [{"name": "service", "value": "billing", "isRegex": false}, `
-    + `{"name": "instance", "value": "db\\.*", "isRegex": true}]}`
-  (options, old_silence, message) = each<(Text, Text, Text)>(
-    ("--from old.json", repeated_dots, "matcher 2 of that silence is a regular expression"),
-    ("--from old.json", `{"matchers": []}`, "that silence has no matchers"),
-    ("--from alerts", "", "that isn't a silence: must be an object"),
-    ("--from x", "", `"x": no such file or folder`),
-    ("--from old.json --from old.json", last_week, "--from was given twice"),
-  )
-
-  with_tool(() => {
-    outcome = piped(instance_alerts, ["done", "1h", "why"], options, old_silence)
-    expect (outcome.exit_code, outcome.stdout) == (2, "")
-    expect outcome.stderr.starts_with("silence: {message}")
-  })
-}
-
-test "with --json, the silence is one line for Alertmanager" with scenarios {
-  expected = `{"matchers":[{"name":"service","value":"billing","isRegex":false,"isEqual":true},`
-    + `{"name":"instance","value":"(?s)db-1\\..*","isRegex":true,"isEqual":true},`
-    + `{"name":"zone","value":"east","isRegex":false,"isEqual":false}],`
-    + `"startsAt":"2099-01-07T23:15:00Z","endsAt":"2099-01-08T00:45:00Z",`
-    + `"createdBy":"oncall","comment":"db upgrade"}`
-  lines: List<Text> = [
-    "service=billing, instance^=db-1.",
-    "zone!=east",
-    "done",
-    "1h30m",
-    "db upgrade",
-  ]
-  with_tool(() => {
-    outcome =
-      piped(instance_alerts, lines, "--json --author oncall --start 2099-01-08T00:15:00+01:00")
-    expect (outcome.exit_code, outcome.stdout) == (0, expected + "\n")
-    expect outcome.stderr.contains("Mutes 1 of 3")
-    expect outcome.stderr == piped(instance_alerts, lines).stderr
-  })
-}
-
-test "the JSON escapes what it has to, and the author is trimmed" with scenarios {
-  options = `--json --author ' night "shift" ' --start 2096-02-28T12:00:00Z`
-  with_tool(() => {
-    outcome = piped(instance_alerts, [awkward_matchers, "done", "2d", "a\u{200f} b\\c"], options)
-    expect (outcome.exit_code, outcome.stdout) == (0, awkward_json)
-  })
-}
-
-test "last week's silence is changed and written as a new one" with scenarios {
-  options = "--json --author oncall --start 2099-12-31T20:00:00-03:30 --from old.json"
-  expected =
-    `{"matchers":[{"name":"instance","value":"(?s)db-1\\..*","isRegex":true,"isEqual":true},`
-      + `{"name":"zone","value":"east","isRegex":false,"isEqual":false}],`
-      + `"startsAt":"2099-12-31T23:30:00Z","endsAt":"2100-01-01T00:15:00Z",`
-      + `"createdBy":"oncall","comment":"this week"}`
-  lines: List<Text> = ["edit 3", "zone!=east", "remove 1", "done", "45m", "this week"]
-  with_tool(() => {
-    outcome = piped(instance_alerts, lines, options, last_week)
-    expect (outcome.exit_code, outcome.stdout) == (0, expected + "\n")
-    expect outcome.stderr.contains("3. zone!=west")
-  })
-}
-
-test "with --json, a script stops at what Alertmanager would reject" with scenarios {
-  unnamed = `{"matchers": [{"name": "", "value": "x", "isRegex": false}]}`
-  (options, old_silence, typed, message) = each<(Text, Text, Text, Text)>(
-    ("", "", "service=billing, \"\"=x\ndone\n1h", "line 2: matcher 2 has an empty name"),
-    ("--from old.json", unnamed, "done\n1h", "line 1: matcher 1 has an empty name"),
-    ("--from old.json --start 2099-01-07T21:00:00Z", broad_silence, "done\n1h", "line 1: even an"),
-    ("--start 2001-01-07T21:00:00Z", "", "service=billing\ndone\n2h", "line 3: the silence would"),
-    ("", "", "service=billing\ndone\n1500ms", "line 3: the duration has to be whole seconds"),
-  )
-
-  with_tool(() => {
-    outcome =
-      piped(instance_alerts, [typed, "why"], "--json --author oncall {options}", old_silence)
-    expect (outcome.exit_code, outcome.stdout) == (1, "")
-    expect outcome.stderr.contains("\nsilence: {message}")
-  })
-}
-
-test "options that are wrong or don't go together exit with 2 before any question" with scenarios {
-  (options, message) = each(
-    ("--json", "--json needs --author"),
-    ("--json --start 2099-01-07T21:00:00Z", "--json needs --author"),
-    ("--author oncall", "--author and --start need --json"),
-    ("--start 2099-01-07T21:00:00Z", "--author and --start need --json"),
-    ("--json --author ''", "--author has to be a name"),
-    ("--json --author ' \u{200b}'", "--author has to be a name"),
-    ("--json --author 'a\nb'", "--author has to be a name"),
-    ("--json --author 'a\u{202e}b'", "--author has to be a name"),
-    ("--json --author a --start ''", "--start has to be a real time"),
-    ("--json --author a --start 2099-01-07T21:00:00", "--start has to be a real time"),
-  )
-
-  with_tool(() => {
-    outcome = piped(instance_alerts, ["a=1", "done", "1h", "why"], options)
-    expect (outcome.exit_code, outcome.stdout) == (2, "")
-    expect outcome.stderr.starts_with("silence: {message}")
-  })
-}
-
-fn set_clock(now: Str) { scenarios.move_clock(moment(now) - Clock.now()) }
-
-// Sets the program's clock, and answers on a terminal up to the duration.
-fn ask_for_duration(options: Str, now: Str) -> HostProcess {
-  set_clock(now)
-  app = start_on_terminal(example_alerts, "--json --author a {options}")
-  press(app, "host=db-1\r", "alerts.\nmatcher>")
-  press(app, "done\r", "duration>")
-  app
-}
-
-fn times_of(app: HostProcess) -> (Text, Text) {
-  expect app.wait_for_exit(1s) == 0
-  doc = json.parse(app.stdout())
-  (doc.at("startsAt").text(), doc.at("endsAt").text())
-}
-
-test "without --start, the clock is read when the comment is accepted" with scenarios {
-  with_tool(() => {
-    app = ask_for_duration("", now: "2099-01-07T21:00:00Z")
-    press(app, "1h\r", "comment>")
-    set_clock("2099-01-07T23:00:00.6Z")
-    app.type_text("why\r")
-    expect times_of(app) == ("2099-01-07T23:00:00Z", "2099-01-08T00:00:00Z")
-  })
-}
-
-test "on a terminal, a silence that's already over is given another duration" with scenarios {
-  with_tool(() => {
-    app = ask_for_duration("--start 2099-01-07T20:00:00Z", now: "2099-01-07T21:00:00Z")
-    press(app, "1h\r", "the silence would already have ended")
-    press(app, "5m\r", "comment>")
-    set_clock("2099-01-07T21:05:00Z")
-    press(app, "why\r", "ended, so back out and give another\n         duration")
-    press(app, control_c, "\nmatcher>")
-    press(app, "done\r", "duration>")
-    press(app, "2h\r", "comment>")
-    app.type_text("why\r")
-    expect times_of(app) == ("2099-01-07T20:00:00Z", "2099-01-07T22:00:00Z")
   })
 }
 
