@@ -50,21 +50,6 @@ test "a line of matchers is followed by a preview" with scenarios {
   })
 }
 
-test "a script stops at its first mistake" with scenarios {
-  with_tool(() => {
-    expect piped(example_alerts, ["", "host db-1", "show"]) == CommandResult {
-      exit_code: 1,
-      stderr: greeting + "silence: line 2: expected =, != or ^= after the label name\n",
-    }
-
-    scenarios.write_file("alerts", example_alerts)
-    expect run_command("alerts", input: [0xff]) == CommandResult {
-      exit_code: 1,
-      stderr: greeting + "silence: line 1: the line isn't UTF-8\n",
-    }
-  })
-}
-
 test "help lists the commands, and quit leaves" with scenarios {
   with_tool(() => {
     help = commands.help().join("\n")
@@ -117,13 +102,13 @@ test "a silence that can't be written is shown" with scenarios {
   })
 }
 
-const up = "\u{1b}[A"
-const backspace = "\u{7f}"
+pub const up = "\u{1b}[A"
+pub const backspace = "\u{7f}"
 pub const control_c = "\u{3}"
 const control_d = "\u{4}"
-const control_u = "\u{15}"
+pub const control_u = "\u{15}"
 
-fn screen(app: HostProcess) -> Text {
+pub fn screen(app: HostProcess) -> Text {
   var pane = tui.Pane.new(100, 30, 0)
   _ = pane.push(app.terminal_output().bytes)
   pane.frame(0).text().trim_end()
@@ -144,53 +129,6 @@ pub fn start_on_terminal(firing: [u8], options: Str = "") -> HostProcess {
   app
 }
 
-test "on a terminal, a matcher is corrected, edited and recalled in place" with scenarios {
-  with_tool(() => {
-    app = start_on_terminal(example_alerts)
-    press(app, "host\r", "matcher> host\n         expected =, != or ^= after the label name")
-    press(app, "=db-1\r", "Mutes 1 of 5 firing alerts.\nmatcher>")
-    press(app, "edit 1\r", "edit 1> host=db-1")
-    press(app, "{backspace}2\r", "1. host=db-2\nMutes 1 of 5 firing alerts.\nmatcher>")
-    press(app, up, "matcher> host=db-2")
-    press(app, control_c, "\nmatcher>")
-    press(app, "done\r", "duration>")
-    press(app, "1h\r", "comment>")
-    app.type_text("new disk\r")
-    expect app.wait_for_exit(1s) == 0
-    expect app.stdout() == "matchers: host=db-2\nduration: 1h0m0s\ncomment: new disk\n"
-  })
-}
-
-test "Tab completes a name and then a value" with scenarios {
-  with_tool(() => {
-    app = start_on_terminal(example_alerts)
-    press(app, "svc\t", "matcher> service")
-    press(app, "=sea\t", `matcher> service="site search"`)
-    press(app, "\r", "Mutes 1 of 5 firing alerts.\nmatcher>")
-  })
-}
-
-test "in the editor, Tab after remove or edit is a space, unless a label fits" with scenarios {
-  with_tool(() => {
-    app = start_on_terminal(example_alerts)
-    press(app, "a=1, b=2\rremove\t1\r", "1. b=2\nMutes 0 of 5 firing alerts.\nmatcher>")
-    press(app, "edit\t1\r", "edit 1> b=2")
-    press(start_on_terminal(`[{"labels": {"editor": "vi"}}]`), "edit\t", "matcher> editor")
-  })
-}
-
-test "Tab puts no label in a comment" with scenarios {
-  with_tool(() => {
-    app = start_on_terminal(example_alerts)
-    press(app, "host=db-1\r", "alerts.\nmatcher>")
-    press(app, "done\r", "duration>")
-    press(app, "1h\r", "comment>")
-    app.type_text("svc\t\r")
-    expect app.wait_for_exit(1s) == 0
-    expect app.stdout() == "matchers: host=db-1\nduration: 1h0m0s\ncomment: svc\n"
-  })
-}
-
 test "Ctrl-C backs out of a question, and Ctrl-D leaves" with scenarios {
   with_tool(() => {
     app = start_on_terminal(example_alerts)
@@ -205,7 +143,7 @@ test "Ctrl-C backs out of a question, and Ctrl-D leaves" with scenarios {
   })
 }
 
-fn with_terminal(firing: [u8], can_edit: Bool, scene: fn(HostProcess)) {
+pub fn with_terminal(firing: [u8], can_edit: Bool, scene: fn(HostProcess)) {
   term = if can_edit { "TERM=xterm" } else { "TERM=dumb" }
   scenarios.run(main, autostart: false, settings: [term], () => scene(start_on_terminal(firing)))
 }
@@ -214,15 +152,6 @@ fn with_terminal(firing: [u8], can_edit: Bool, scene: fn(HostProcess)) {
 fn press_control_c(app: HostProcess, can_edit: Bool) {
   if can_edit { app.type_text(control_c) } else { app.signal(:int) }
   press(app, "", "\nmatcher>")
-}
-
-test "a terminal that can't edit gets plain prompts, and survives a mistake" with scenarios {
-  with_terminal(example_alerts, can_edit: false, app => {
-    press(app, "host\n", "after the label name\nmatcher>")
-    press(app, "host=db-1\n", "Mutes 1 of 5 firing alerts.\nmatcher>")
-    app.type_text("quit\n")
-    expect app.wait_for_exit(1s) == 1
-  })
 }
 
 test "Ctrl-C backs out on a terminal that can't edit, too" with scenarios {
@@ -236,11 +165,11 @@ test "Ctrl-C backs out on a terminal that can't edit, too" with scenarios {
 }
 
 // The lines that lead to each prompt.
-table Question | lines: List<Text> {
-  matcher      | []
-  revision     | ["edit 1"]
-  duration     | ["done"]
-  comment      | ["done", "1h"]
+pub table Question | lines: List<Text> {
+  matcher          | []
+  revision         | ["edit 1"]
+  duration         | ["done"]
+  comment          | ["done", "1h"]
 }
 
 // A matcher is added, and then a question is given up, perhaps after an answer that's refused.
@@ -295,7 +224,9 @@ fn fragile_matcher(word: Str) -> Text {
   syntax.write([Matcher { name: word + "a", operator: :equals, value: word }])
 }
 
-fn silence_text(matchers: Str) -> Text { "matchers: {matchers}\nduration: 1h0m0s\ncomment: c\n" }
+pub fn silence_text(matchers: Str) -> Text {
+  "matchers: {matchers}\nduration: 1h0m0s\ncomment: c\n"
+}
 
 test "a written matcher survives being piped in, and being previewed" with scenarios {
   written = fragile_matcher(each(fragile))
@@ -368,79 +299,19 @@ test "an invisible character is previewed and written as a code" with scenarios 
   })
 }
 
-const dropped = "What was typed or pasted after that line was dropped."
-
-test "at a plain prompt, a paste stops at its mistake" with scenarios {
-  with_terminal(example_alerts, can_edit: false, app => {
-    press(app, "service=billing\nzone!east\ndone\n1h\nwhy\n", "label name\n{dropped}\nmatcher>")
-    app.type_text("zone!=east\ndone\n1h\nc\n")  // A paste with no mistake runs to its end.
-    expect (app.wait_for_exit(1s), app.stdout()) == (0, silence_text("service=billing, zone!=east"))
-  })
-}
-
-test "in the line editor, a paste stops at its mistake, which stays to be corrected"
-    with scenarios {
-  margin = " ".repeat(9)
-  with_terminal(example_alerts, can_edit: true, app => {
-    press(
-      app,
-      "service=billing\rhostdb-1\rzone!=east\rdone\r1h\rwhy\r",
-      "matcher> hostdb-1\n{margin}expected =, != or ^= after the label name\n{margin}{dropped}",
-    )
-
-    press(app, "{backspace.repeat(4)}=db-1\rdone\r1\r2h\r", "1h30m or 2d\n {margin}{dropped}")
-    app.type_text("h\rc\r")
-    expect (app.wait_for_exit(1s), app.stdout()) == (0, silence_text("service=billing, host=db-1"))
-  })
-}
-
 // What may be waiting behind a mistake. Each would be accepted at some question.
-table Waiting | keys: Str {
-  matcher     | "a=1\n"
-  removal     | "remove 1\n"
-  revision    | "edit 1\n"
-  undo        | "undo\n"
-  done        | "done\n"
-  duration    | "9m\n"
-  comment     | "stale\n"
-  blank       | "\n"
-  quit        | "quit\n"
-  unfinished  | "x"
-  erasure     | control_u
-}
-
-test "whatever waits behind a refused line, at any question, makes no difference" (
-  can_edit: Bool,
-  question: Question,
-  is_text: Bool,
-  waiting: List<Waiting>,
-) with scenarios {
-  (mistake, prompt, answers, matchers) = match question {
-    :matcher => ("!", "matcher>", "b=2\ndone\n1h\nc\n", "host=db-1, b=2")
-    :revision => ("!", "edit 1>", "b=2\ndone\n1h\nc\n", "b=2")
-    :duration => ("!", "duration>", "1h\nc\n", "host=db-1")
-    :comment => (" ", "comment>", "c\n", "host=db-1")
-  }
-
-  lead = "host=db-1\n" + question.lines.map(line => "{line}\n").join("")
-  refused: List<u8> = if is_text or can_edit { copy mistake.bytes } else { [0xff] }
-  with_terminal(example_alerts, can_edit, app => {
-    app.type_bytes(concat([lead, refused, "\n", waiting.map(item => item.keys).join("")]))
-    _ = tasks.sleep(1s)  // The same prompt is on the screen before the mistake is read.
-    if can_edit {
-      // The editor keeps the refused line, just as it was, above its messages.
-      draft = if question is :revision { "host=db-1" } else { "" }
-      expect screen(app).contains("\n{prompt} {draft}{mistake}".trim_end() + "\n")
-      expect screen(app).ends_with(dropped) == not waiting.is_empty()
-      app.type_text(control_u)
-    } else {
-      expect screen(app).ends_with("\n{prompt}")
-      expect screen(app).ends_with("{dropped}\n{prompt}") == not waiting.is_empty()
-    }
-
-    app.type_text(answers)
-    expect (app.wait_for_exit(1s), app.stdout()) == (0, silence_text(matchers))
-  })
+pub table Waiting | keys: Str {
+  matcher         | "a=1\n"
+  removal         | "remove 1\n"
+  revision        | "edit 1\n"
+  undo            | "undo\n"
+  done            | "done\n"
+  duration        | "9m\n"
+  comment         | "stale\n"
+  blank           | "\n"
+  quit            | "quit\n"
+  unfinished      | "x"
+  erasure         | control_u
 }
 
 test "on any terminal, input that ends in mid-line doesn't enter that line" (
@@ -460,25 +331,6 @@ test "on any terminal, input that ends in mid-line doesn't enter that line" (
     ending = app.terminal_output()[size..]
     expect ending.count("> ") <= if can_edit { 1 } else { 0 }  // The editor reprints its line.
     expect not ending.contains("Mutes") and ending.contains("no silence was written")
-  })
-}
-
-test "at a plain prompt, a line of over 4,000 bytes is refused" with scenarios {
-  longest = "a=" + "é".repeat(1999)
-  with_terminal(example_alerts, can_edit: false, app => {
-    press(app, "{longest}x\ndone\n", "may have cut it: use shorter ones\n{dropped}\nmatcher>")
-    app.type_text("{longest}\ndone\n1h\nc\n")
-    expect (app.wait_for_exit(1s), app.stdout()) == (0, silence_text(longest))
-  })
-}
-
-test "a long line that's piped in is taken whole" with scenarios {
-  spared = List.filled_by(300, n => "host!=db-{n.zero_pad(4)}").join(", ")
-  line = "service=billing, {spared}, zone!=east"
-  with_tool(() => {
-    outcome = piped(billing_and_search_alerts, [line, "done", "1h", "c"])
-    expect (outcome.exit_code, outcome.stdout) == (0, silence_text(line))
-    expect outcome.stderr.contains("Mutes 2 of 4")
   })
 }
 
