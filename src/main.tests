@@ -1,13 +1,10 @@
 // These tests run the real main on a simulated machine. Some subjects have a file in runs/.
-import tasks
 import extra/tui
 import server/scenarios { CommandResult, HostProcess, becomes_true, run_command, start_command }
 import ./matchers { Matcher }
-import ./runs/model { Rule }
 import ./runs/samples {
-  billing_alerts, billing_and_search_alerts, db_silence, example_alerts, greeting, json_list,
+  billing_alerts, billing_and_search_alerts, example_alerts, greeting, json_list,
 }
-import ./silences
 import ./syntax
 
 // Runs the scene on a machine that has the program, and no files yet.
@@ -50,17 +47,6 @@ test "a line of matchers is followed by a preview" with scenarios {
   })
 }
 
-test "help lists the commands, and quit leaves" with scenarios {
-  with_tool(() => {
-    help = commands.help().join("\n")
-    expect help.contains("\n  undo ")
-    expect piped(example_alerts, ["help", "quit", "show"]) == CommandResult {
-      exit_code: 1,
-      stderr: "{greeting}{help}\nsilence: no silence was written\n",
-    }
-  })
-}
-
 test "only the silence goes to standard output, and its matchers can be entered again"
     with scenarios {
   with_tool(() => {
@@ -70,25 +56,6 @@ test "only the silence goes to standard output, and its matchers can be entered 
       piped(example_alerts, [`service = "site search"`, "zone!=east", "done", "2h", "reindexing"])
     expect (first.exit_code, first.stdout) == (0, expected)
     expect piped(example_alerts, [written, "done", "2h0m0s", "reindexing"]).stdout == expected
-  })
-}
-
-test "input that ends early writes nothing" with scenarios {
-  with_tool(() => {
-    lines: List<Text> = ["host=db-1", "done", "2h"]
-    outcome = piped(example_alerts, lines[..each(0..=3)])
-    expect (outcome.exit_code, outcome.stdout) == (1, "")
-  })
-}
-
-test "Ctrl-C stops a script, and writes nothing" with scenarios {
-  with_tool(() => {
-    scenarios.write_file("alerts", example_alerts)
-    app = start_command("alerts")
-    app.type_text("host=db-1\ndone\n1h\n")
-    expect becomes_true(1s, () => app.stderr().contains("Mutes"))
-    app.signal(:int)
-    expect (app.wait_for_exit(1s), app.stdout()) == (130, "")
   })
 }
 
@@ -105,7 +72,7 @@ test "a silence that can't be written is shown" with scenarios {
 pub const up = "\u{1b}[A"
 pub const backspace = "\u{7f}"
 pub const control_c = "\u{3}"
-const control_d = "\u{4}"
+pub const control_d = "\u{4}"
 pub const control_u = "\u{15}"
 
 pub fn screen(app: HostProcess) -> Text {
@@ -129,39 +96,15 @@ pub fn start_on_terminal(firing: [u8], options: Str = "") -> HostProcess {
   app
 }
 
-test "Ctrl-C backs out of a question, and Ctrl-D leaves" with scenarios {
-  with_tool(() => {
-    app = start_on_terminal(example_alerts)
-    press(app, "host=db-1\r", "alerts.\nmatcher>")
-    press(app, "edit 1\r", "edit 1> host=db-1")
-    press(app, "0{control_c}", "\nmatcher>")
-    press(app, "done\r", "duration>")
-    press(app, control_c, "\nmatcher>")
-    press(app, "show\r", "1. host=db-1\nMutes 1 of 5 firing alerts.\nmatcher>")
-    app.type_text(control_d)
-    expect (app.wait_for_exit(1s), app.stdout()) == (1, "")
-  })
-}
-
 pub fn with_terminal(firing: [u8], can_edit: Bool, scene: fn(HostProcess)) {
   term = if can_edit { "TERM=xterm" } else { "TERM=dumb" }
   scenarios.run(main, autostart: false, settings: [term], () => scene(start_on_terminal(firing)))
 }
 
 // The editor reads Ctrl-C as a key. Without one, the terminal sends a signal.
-fn press_control_c(app: HostProcess, can_edit: Bool) {
+pub fn press_control_c(app: HostProcess, can_edit: Bool) {
   if can_edit { app.type_text(control_c) } else { app.signal(:int) }
   press(app, "", "\nmatcher>")
-}
-
-test "Ctrl-C backs out on a terminal that can't edit, too" with scenarios {
-  with_terminal(example_alerts, can_edit: false, app => {
-    press(app, "host=db-1\n", "alerts.\nmatcher>")
-    press(app, "done\n", "duration>")
-    press_control_c(app, can_edit: false)
-    expect not screen(app).contains("may be missing")  // The preview was a short one.
-    press(app, "show\n", "1. host=db-1\nMutes 1 of 5 firing alerts.\nmatcher>")
-  })
 }
 
 // The lines that lead to each prompt.
@@ -172,32 +115,8 @@ pub table Question | lines: List<Text> {
   comment          | ["done", "1h"]
 }
 
-// A matcher is added, and then a question is given up, perhaps after an answer that's refused.
-data Detour { added: Rule, question: Question, has_mistake: Bool }
-type Detours = List<Detour> where it.size <= 8  // `screen` replays all the output at each key.
-
-test "on any terminal, no mistake or Ctrl-C loses a matcher" (can_edit: Bool, detours: Detours)
-    with scenarios {
-  with_terminal(example_alerts, can_edit, app => {
-    var typed: List<Text> = ["host=db-1"]
-    press(app, "host=db-1\r", "alerts.\nmatcher>")
-    for detour in detours {
-      typed.push(detour.added.typed())
-      for line in [detour.added.typed()] + detour.question.lines { type_line(app, line) }
-      if detour.has_mistake {
-        type_line(app, if detour.question is :comment { " " } else { "!" })
-      }
-
-      press_control_c(app, can_edit)
-    }
-
-    for line in ["done", "1h", "c"] { type_line(app, line) }
-    expect (app.wait_for_exit(1s), app.stdout()) == (0, silence_text(typed.join(", ")))
-  })
-}
-
 // Types the line, and waits for an answer of any kind.
-fn type_line(app: HostProcess, line: Str) {
+pub fn type_line(app: HostProcess, line: Str) {
   size = app.terminal_output().size
   app.type_text(line + "\r")
   expect becomes_true(1s, () => app.terminal_output().size > size or app.exit_code() is not none)
@@ -314,26 +233,6 @@ pub table Waiting | keys: Str {
   erasure         | control_u
 }
 
-test "on any terminal, input that ends in mid-line doesn't enter that line" (
-  can_edit: Bool,
-  question: Question,
-  answer: Waiting,
-) with scenarios {
-  lead = "host=db-1\n" + question.lines.map(line => "{line}\n").join("")
-  with_terminal(example_alerts, can_edit, app => {
-    app.type_text(lead + answer.keys.trim_end())
-    _ = tasks.sleep(1s)
-    size = app.terminal_output().size
-    app.close_input()
-    expect (app.wait_for_exit(1s), app.stdout()) == (1, "")
-
-    // There's no preview, refusal or further question.
-    ending = app.terminal_output()[size..]
-    expect ending.count("> ") <= if can_edit { 1 } else { 0 }  // The editor reprints its line.
-    expect not ending.contains("Mutes") and ending.contains("no silence was written")
-  })
-}
-
 test "a comment that hides what it says is refused" with scenarios {
   (comment, message) = each(
     ("\u{200f} \u{200b}", "say why, in one line of plain text"),
@@ -356,64 +255,6 @@ test "a direction mark beside visible text is written unchanged" with scenarios 
   })
 }
 
-test "undo takes back a pasted line, an edit or a removal, and previews the result" with scenarios {
-  (typed, matchers, total) = each(
-    (
-      "service=billing\nhost=db-1, service=billing, zone=east\nundo\nzone!=east",
-      "service=billing, zone!=east",
-      "Mutes 2 of 4",
-    ),
-    (
-      "service=billing, host^=db-, zone!=east\nremove 2\nedit 1\nservice=search, host=web-1\n"
-        + "undo\n undo ",
-      "service=billing, host^=db-, zone!=east",
-      "Mutes 2 of 4",
-    ),
-    (
-      "service=billing\nzone=west\nshow\n\nedit 1\n\nedit 2\nzone = \"west\"\nundo",
-      "service=billing",
-      "Mutes 3 of 4",
-    ),
-  )
-
-  with_tool(() => {
-    outcome = piped(billing_and_search_alerts, [typed, "done", "1h", "c"])
-    expect (outcome.exit_code, outcome.stdout) == (0, silence_text(matchers))
-    expect outcome.stderr.ends_with("{total} firing alerts.\n")
-  })
-}
-
-test "undo can be a label, and a comment" with scenarios {
-  lines: List<Text> = ["undo=yes", "undo != no", "host=db-1", "undo", "done", "1h", "undo"]
-  with_tool(() => {
-    outcome = piped(billing_and_search_alerts, lines)
-    expect (outcome.exit_code, outcome.stdout)
-      == (0, "matchers: undo=yes, undo!=no\nduration: 1h0m0s\ncomment: undo\n")
-  })
-}
-
-test "quit leaves at the duration and comment questions" with scenarios {
-  (options, typed) = each(
-    ("", "1h\nquit"),
-    ("--json --author oncall --start 2099-01-07T22:00:00Z", "1h\n  quit "),
-    ("", "quit\n1h\nwhy"),
-  )
-
-  with_tool(() => {
-    outcome = piped(billing_and_search_alerts, ["service=billing", "done", typed], options)
-    expect (outcome.exit_code, outcome.stdout) == (1, "")
-    expect outcome.stderr.ends_with("alerts.\nsilence: no silence was written\n")
-  })
-}
-
-test "a comment can begin with quit, and a script's last line needs no line break" with scenarios {
-  with_tool(() => {
-    outcome = piped(example_alerts, ["service=billing", "done", "1h", "quit paging"])
-    expect (outcome.exit_code, outcome.stdout)
-      == (0, "matchers: service=billing\nduration: 1h0m0s\ncomment: quit paging\n")
-  })
-}
-
 test "a tab can follow remove or edit" with scenarios {
   typed = "service=billing, host=db-1, zone=east\nremove\t2\nedit\t2\nzone!=east\nremove\t="
   with_tool(() => {
@@ -421,86 +262,5 @@ test "a tab can follow remove or edit" with scenarios {
     expect (outcome.exit_code, outcome.stdout)
       == (0, silence_text(`service=billing, zone!=east, remove=""`))
     expect outcome.stderr.contains("Mutes 2 of 4")
-  })
-}
-
-test "undo brings back a loaded matcher" with scenarios {
-  options = "--json --author oncall --start 2099-01-07T21:00:00Z --from old.json"
-  expected = `{"matchers":[{"name":"host","value":"(?s)db-.*","isRegex":true,"isEqual":true},`
-    + `{"name":"zone","value":"east","isRegex":false,"isEqual":false}],`
-    + `"startsAt":"2099-01-07T21:00:00Z","endsAt":"2099-01-07T23:00:00Z",`
-    + `"createdBy":"oncall","comment":"db upgrade"}`
-  lines: List<Text> = ["remove 2", "undo", "done", "2h", "db upgrade"]
-  with_tool(() => {
-    outcome = piped(billing_and_search_alerts, lines, options, db_silence)
-    expect (outcome.exit_code, outcome.stdout) == (0, expected + "\n")
-  })
-}
-
-test "a script stops at an undo that's refused" with scenarios {
-  (options, typed, message) = each(
-    ("--from old.json", "service=billing\nundo\nundo", "line 3: there's nothing to undo"),
-    ("", "service=billing\nzone=west\nhost=db-2\nundo\nundo 2", "line 5: nothing goes after undo"),
-  )
-
-  with_tool(() => {
-    outcome = piped(billing_and_search_alerts, [typed, "done", "1h", "why"], options, db_silence)
-    expect (outcome.exit_code, outcome.stdout) == (1, "")
-    expect outcome.stderr.ends_with("silence: {message}\n")
-  })
-}
-
-test "after undo at the duration question, done needn't be repeated" with scenarios {
-  typed = "host^=db-, zone!=east\nremove 2\nservice=search\ndone\nundo\nundo\n2h\ndb upgrade"
-  with_tool(() => {
-    outcome = piped(billing_and_search_alerts, [typed])
-    expect (outcome.exit_code, outcome.stdout)
-      == (0, "matchers: host^=db-, zone!=east\nduration: 2h0m0s\ncomment: db upgrade\n")
-    expect outcome.stderr.ends_with("2. zone!=east\nMutes 2 of 4 firing alerts.\n")
-  })
-}
-
-test "undo at the duration question never lets a script mute everything" with scenarios {
-  (first, offer) = each(("", ""), ("zone!=east", "undo again, or "))
-  lines: List<Text> = [first, "service=billing", "done", "undo", "1h", "why"]
-  with_tool(() => {
-    outcome = piped(billing_and_search_alerts, lines, each("", "--json --author oncall"))
-    expect (outcome.exit_code, outcome.stdout) == (1, "")
-    expect outcome.stderr.ends_with(
-      "5: {offer}go back to the matchers with Ctrl-C: {silences.too_broad_message}\n"
-    )
-  })
-}
-
-test "with nothing left to undo, a refused duration names Ctrl-C, and not undo" with scenarios {
-  with_tool(() => {
-    outcome = piped(billing_and_search_alerts, ["host=db-1", "done", "undo", "2h", "why"])
-    expect (outcome.exit_code, outcome.stdout) == (1, "")
-    expect outcome.stderr.contains("Ctrl-C") and not outcome.stderr.contains("undo")
-  })
-}
-
-// The editor tries each line before it's entered, which mustn't take back a second change.
-test "on any terminal, each undo takes back one change, whatever was refused or given up"
-    with scenarios {
-  can_edit = each(true, false)
-  with_terminal(example_alerts, can_edit, app => {
-    for line in ["host^=db-", "zone!=east", "zone=west"] {
-      press(app, "{line}\r", "alerts.\nmatcher>")
-    }
-
-    for line in ["edit 1", "!"] { type_line(app, line) }
-    press_control_c(app, can_edit)
-    press(app, "undo\r", "2. zone!=east\nMutes 2 of 5 firing alerts.\nmatcher>")
-    type_line(app, "undo 2")
-    press_control_c(app, can_edit)
-    press(app, "done\r", "duration>")
-    press(app, "undo\r", "1. host^=db-\nMutes 3 of 5 firing alerts.\nduration>")
-    press(app, "undo\r", "name=value.\nduration>")
-    type_line(app, "1h")
-    expect becomes_true(1s, () => screen(app).contains("go back to the matchers with Ctrl-C"))
-    press_control_c(app, can_edit)
-    for line in ["host=db-1", "done", "1h", "c"] { type_line(app, line) }
-    expect (app.wait_for_exit(1s), app.stdout()) == (0, silence_text("host=db-1"))
   })
 }
