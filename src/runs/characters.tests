@@ -3,7 +3,9 @@ import server/scenarios { becomes_true }
 import ../main { piped, press, screen, silence_text, start_on_terminal, with_tool }
 import ../matchers { Matcher }
 import ../syntax
-import ./samples { billing_alerts, billing_and_search_alerts, example_alerts, json_list }
+import ./samples {
+  billing_alerts, billing_and_search_alerts, empty_zone_alerts, example_alerts, json_list,
+}
 
 test "a matcher that only looks right is refused" with scenarios {
   (typed, message) = each(
@@ -126,5 +128,15 @@ test "a direction mark beside visible text is written unchanged" with scenarios 
     outcome = piped(billing_alerts, ["host=db-1", "done", "1h", comment])
     expect (outcome.exit_code, outcome.stdout)
       == (0, "matchers: host=db-1\nduration: 1h0m0s\ncomment: {comment}\n")
+  })
+}
+
+test "a script may have a byte order mark, CR LF, and lines after its comment" with scenarios {
+  lines: List<Text> = ["\u{feff}host!=\"\"", "done", "90s", "whole site", "not a matcher"]
+  with_tool(() => {
+    outcome = piped(empty_zone_alerts, lines.map(line => line + "\r"))
+    expect (outcome.exit_code, outcome.stdout)
+      == (0, "matchers: host!=\"\"\nduration: 1m30s\ncomment: whole site\n")
+    expect outcome.stderr.contains("Careful: that's every firing alert.")
   })
 }

@@ -20,6 +20,17 @@ test "on a terminal, a matcher is corrected, edited and recalled in place" with 
   })
 }
 
+test "what's typed ahead of an edit is added to the matcher's text" with scenarios {
+  with_tool(() => {
+    app = start_on_terminal(example_alerts)
+    press(
+      app,
+      "host=db-1\redit 1\rdone\r",
+      "1. host=db-1done\nMutes 0 of 5 firing alerts.\nmatcher>",
+    )
+  })
+}
+
 test "Tab completes a name and then a value" with scenarios {
   with_tool(() => {
     app = start_on_terminal(example_alerts)

@@ -7,7 +7,7 @@ import ../main {
   start_on_terminal, type_line, with_terminal, with_tool,
 }
 import ./model { Rule }
-import ./samples { billing_and_search_alerts, example_alerts, greeting }
+import ./samples { billing_and_search_alerts, empty_zone_alerts, example_alerts, greeting }
 
 test "help lists the commands, and quit leaves" with scenarios {
   with_tool(() => {
@@ -31,6 +31,14 @@ test "quit leaves at the duration and comment questions" with scenarios {
     outcome = piped(billing_and_search_alerts, ["service=billing", "done", typed], options)
     expect (outcome.exit_code, outcome.stdout) == (1, "")
     expect outcome.stderr.ends_with("alerts.\nsilence: no silence was written\n")
+  })
+}
+
+test "quit isn't taken as the comment, whatever spaces are around it" with scenarios {
+  with_tool(() => {
+    outcome = piped(empty_zone_alerts, ["service=billing", "done", "1h", "\u{a0}quit\u{3000}"])
+    expect (outcome.exit_code, outcome.stdout) == (1, "")
+    expect outcome.stderr.contains("no silence was written")
   })
 }
 
@@ -102,6 +110,18 @@ test "Ctrl-C backs out on a terminal that can't edit, too" with scenarios {
     press_control_c(app, can_edit: false)
     expect not screen(app).contains("may be missing")  // The preview was a short one.
     press(app, "show\n", "1. host=db-1\nMutes 1 of 5 firing alerts.\nmatcher>")
+  })
+}
+
+test "at a plain prompt, what comes straight after Ctrl-C is for the next question" with scenarios {
+  is_leaving = each(false, true)
+  with_terminal(example_alerts, can_edit: false, app => {
+    press(app, "host=db-1\ndone\n1h\n", "comment>")
+    app.signal(:int)
+    if is_leaving { app.close_input() } else { app.type_text("zone!=east\ndone\n1h\nc\n") }
+    expect (app.wait_for_exit(1s), app.stdout())
+      == if is_leaving { (1, "") } else { (0, silence_text("host=db-1, zone!=east")) }
+    expect screen(app).cut_text("comment>").1 is some(rest) and rest.contains("matcher>")
   })
 }
 

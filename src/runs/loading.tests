@@ -28,6 +28,15 @@ test "an alert whose labels are null is reported, with no advice for a programme
   })
 }
 
+test "one alert that can't be read refuses the whole file" with scenarios {
+  firing = `[{"labels": {"service": "billing"}}, {"labels": null}]`
+  with_tool(() => {
+    outcome = piped(firing, ["service=billing", "done", "1h", "why"])
+    expect (outcome.exit_code, outcome.stdout) == (2, "")
+    expect outcome.stderr.contains(`that isn't a list of alerts: "[1].labels": is null`)
+  })
+}
+
 test "a silence that can't be loaded exits with 2 before any question" with scenarios {
   repeated_dots = `{"matchers": [{"name": "service", "value": "billing", "isRegex": false}, `
     + `{"name": "instance", "value": "db\\.*", "isRegex": true}]}`

@@ -1,7 +1,7 @@
 // What a run shows and writes: the preview, and the silence.
 import server/scenarios { CommandResult, start_command }
 import ../main { piped, with_tool }
-import ./samples { example_alerts, greeting }
+import ./samples { empty_zone_alerts, example_alerts, greeting }
 
 test "a line of matchers is followed by a preview" with scenarios {
   expected = """
@@ -36,6 +36,25 @@ test "only the silence goes to standard output, and its matchers can be entered 
       piped(example_alerts, [`service = "site search"`, "zone!=east", "done", "2h", "reindexing"])
     expect (first.exit_code, first.stdout) == (0, expected)
     expect piped(example_alerts, [written, "done", "2h0m0s", "reindexing"]).stdout == expected
+  })
+}
+
+test "an empty zone and a missing one are muted alike, and the answers are tidied" with scenarios {
+  with_tool(() => {
+    outcome =
+      piped(empty_zone_alerts, ["service = billing ,zone=", "done", "1d 2h", "  no zone yet  "])
+    expect (outcome.exit_code, outcome.stdout)
+      == (0, "matchers: service=billing, zone=\"\"\nduration: 26h0m0s\ncomment: no zone yet\n")
+    expect outcome.stderr.contains("Mutes 2 of 4")
+  })
+}
+
+test "a silence can be written while nothing is firing" with scenarios {
+  with_tool(() => {
+    outcome = piped("[]", ["done=yes", "done", "2h", "Quit"])
+    expect (outcome.exit_code, outcome.stdout)
+      == (0, "matchers: done=yes\nduration: 2h0m0s\ncomment: Quit\n")
+    expect outcome.stderr.contains("Mutes 0 of 0 firing alerts.")
   })
 }
 

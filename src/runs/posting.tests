@@ -4,7 +4,8 @@ import server/scenarios { HostProcess }
 import ../helpers { moment }
 import ../main { control_c, piped, press, start_on_terminal, with_tool }
 import ./samples {
-  awkward_json, awkward_matchers, broad_silence, example_alerts, instance_alerts, last_week,
+  awkward_json, awkward_matchers, broad_silence, empty_zone_alerts, example_alerts, instance_alerts,
+  last_week,
 }
 
 test "with --json, the silence is one line for Alertmanager" with scenarios {
@@ -67,6 +68,15 @@ test "with --json, a script stops at what Alertmanager would reject" with scenar
       piped(instance_alerts, [typed, "why"], "--json --author oncall {options}", old_silence)
     expect (outcome.exit_code, outcome.stdout) == (1, "")
     expect outcome.stderr.contains("\nsilence: {message}")
+  })
+}
+
+test "with --json, a duration that's a nanosecond over is refused" with scenarios {
+  options = "--json --author oncall --start 2099-01-07T21:00:00Z"
+  with_tool(() => {
+    outcome = piped(empty_zone_alerts, ["service=billing", "done", "1s1ns", "why"], options)
+    expect (outcome.exit_code, outcome.stdout) == (1, "")
+    expect outcome.stderr.contains("line 3: the duration has to be whole seconds")
   })
 }
 

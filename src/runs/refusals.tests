@@ -5,7 +5,7 @@ import ../main {
   Question, Waiting, backspace, control_u, piped, press, screen, silence_text, with_terminal,
   with_tool,
 }
-import ./samples { billing_and_search_alerts, example_alerts, greeting }
+import ./samples { billing_and_search_alerts, empty_zone_alerts, example_alerts, greeting }
 
 test "a script stops at its first mistake" with scenarios {
   with_tool(() => {
@@ -19,6 +19,14 @@ test "a script stops at its first mistake" with scenarios {
       exit_code: 1,
       stderr: greeting + "silence: line 1: the line isn't UTF-8\n",
     }
+  })
+}
+
+test "a script stops at a done whose matchers are too broad" with scenarios {
+  with_tool(() => {
+    outcome = piped(empty_zone_alerts, ["zone!=east, host^=", "done", "1h", "why"])
+    expect (outcome.exit_code, outcome.stdout) == (1, "")
+    expect outcome.stderr.contains("line 2: even an alert with no labels would be muted")
   })
 }
 

@@ -19,6 +19,14 @@ pub const billing_and_search_alerts: Text = json_list([
   `{"labels": {"service": "search", "zone": "west", "host": "web-1"}}`,
 ])
 
+// One zone is empty, and one is missing.
+pub const empty_zone_alerts: Text = json_list([
+  `{"labels": {"service": "billing", "zone": "east", "host": "db-1"}}`,
+  `{"labels": {"service": "billing", "zone": "", "host": "db-2"}}`,
+  `{"labels": {"service": "billing", "host": "db-3"}}`,
+  `{"labels": {"service": "search", "zone": "west", "host": "web-1"}}`,
+])
+
 pub const instance_alerts: Text = json_list([
   `{"labels": {"service": "billing", "zone": "east", "instance": "db-1.prod:9100"}}`,
   `{"labels": {"service": "billing", "zone": "west", "instance": "db-1.prod:9187"}}`,

@@ -4,7 +4,7 @@ import ../main {
   piped, press, press_control_c, screen, silence_text, type_line, with_terminal, with_tool,
 }
 import ../silences
-import ./samples { billing_and_search_alerts, db_silence, example_alerts }
+import ./samples { billing_and_search_alerts, db_silence, empty_zone_alerts, example_alerts }
 
 test "undo takes back a pasted line, an edit or a removal, and previews the result" with scenarios {
   (typed, matchers, total) = each(
@@ -30,6 +30,17 @@ test "undo takes back a pasted line, an edit or a removal, and previews the resu
     outcome = piped(billing_and_search_alerts, [typed, "done", "1h", "c"])
     expect (outcome.exit_code, outcome.stdout) == (0, silence_text(matchers))
     expect outcome.stderr.ends_with("{total} firing alerts.\n")
+  })
+}
+
+test "undo takes back a removal across help, and keeps the edit before it" with scenarios {
+  typed = "service=billing, host=db-1, zone!=east\nedit 2\nhost^=db-, host!=db-2\nremove 1"
+  matchers = "service=billing, host^=db-, host!=db-2, zone!=east"
+  with_tool(() => {
+    outcome = piped(empty_zone_alerts, [typed, "help", "undo", "done", "45m", "why"])
+    expect (outcome.exit_code, outcome.stdout)
+      == (0, "matchers: {matchers}\nduration: 45m0s\ncomment: why\n")
+    expect outcome.stderr.contains("Mutes 1 of 4")
   })
 }
 
