@@ -1,7 +1,8 @@
 // Silences in Alertmanager's JSON, where a prefix is a regular expression.
 import json { Json }
 import time
-import ./alerts { Alert, Unreadable }
+import ./alerts { Alert }
+import ./json_files { Unreadable }
 import ./matchers { Matcher, is_match }
 import ./schedule { Period }
 import ./syntax
@@ -123,13 +124,13 @@ fn write_code(code: Int) -> Text {
 pub fn read(contents: [u8]) -> List<Matcher> { matchers_of(read_entries(contents)) }
 
 fn read_entries(contents: [u8]) -> List<Entry> {
-  saved = json.decode<Saved>(contents) catch e { fail unreadable("that isn't a silence", e) }
+  saved = json.decode<Saved>(contents) catch e { fail Unreadable.of("that isn't a silence", e) }
   if saved.matchers.is_empty() { fail Unreadable { message: "that silence has no matchers" } }
   var entries = List<Entry>()
   for at, raw in saved.matchers {
     // This is strict, or half of a surrogate pair would be read as another character.
     entry = json.decode_strict<Entry>(raw.text(), ignores_unknown_names: true) catch e {
-      fail unreadable("matcher {at + 1} of that silence can't be read", e)
+      fail Unreadable.of("matcher {at + 1} of that silence can't be read", e)
     }
 
     entries.push(entry)
@@ -155,10 +156,6 @@ fn matchers_of(entries: [Entry]) -> List<Matcher> {
   }
 
   loaded
-}
-
-fn unreadable(problem: Str, cause: json.Error) -> Unreadable {
-  Unreadable { message: "{problem}: {alerts.without_advice("{cause}")}" }
 }
 
 // Returns none if no operator stands for the entry.

@@ -1,25 +1,14 @@
 // The alerts that are firing.
 import json { Json }
+import ./json_files { Unreadable }
 
 pub data Alert is Json { labels: Map<Text, Text> }
 
-// Where a file is wrong, and why.
-pub data Unreadable { message: Text }
-
-Unreadable is Shown {
-  fn text(self) -> Text { @message }
-}
-
 // Reads a JSON list of alerts, as Alertmanager gives it. All but their labels is ignored.
 pub fn read(contents: [u8]) -> List<Alert> {
-  json.decode<List<Alert>>(contents) catch e { fail Unreadable { message: without_advice("{e}") } }
-}
-
-// The JSON library puts its advice to programmers in parentheses. No label's name is in its
-// messages, so those are the only ones.
-pub fn without_advice(message: Str) -> Text {
-  (before, some(advice)) = message.cut_text(" (") else return message
-  before + (advice.cut_last(')').1 else "")
+  json.decode<List<Alert>>(contents) catch e {
+    fail Unreadable.of("that isn't a list of alerts", e)
+  }
 }
 
 // Returns the label's value, which is empty if the alert lacks it. Read labels only through this

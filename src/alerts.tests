@@ -41,5 +41,6 @@ test "whatever stands in the wrong place, the message says just where and why" {
     else => "{place}must be {wanted}"
   }
 
-  expect read(before + kind.json + after) fails e and "{e}" == message
+  expect read(before + kind.json + after) fails e
+    and e.message == "that isn't a list of alerts: {message}"
 }

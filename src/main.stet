@@ -12,6 +12,7 @@ import ./alertmanager
 import ./alerts { Alert }
 import ./commands
 import ./dialog { Dialog }
+import ./json_files { Unreadable }
 import ./matchers { Matcher }
 import ./preview
 import ./schedule
@@ -77,22 +78,14 @@ fn read_author(argument: Str) -> Comment? {
   Comment.of(name.trim())
 }
 
-// The ways that a run can end without a silence. Each one holds the message for the user.
-type Failure = abandoned(Text) | read_failed(Text) | write_failed(Text)
+// The user left before the silence was finished.
+data Abandoned {}
 
-fn read_file(file: cli.File) -> List<u8> {
-  io.reader(file.path()).read_all() catch e { fail Failure.read_failed("{e}") }
-}
+// A script can't correct a line that's refused.
+data ScriptMistake { line_number: Int, refusal: Refusal }
 
-fn load_alerts(file: cli.File) -> List<Alert> {
-  contents = read_file(file)
-  alerts.read(contents) catch e { fail Failure.read_failed("that isn't a list of alerts: {e}") }
-}
-
-fn load_matchers(file: cli.File) -> List<Matcher> {
-  contents = read_file(file)
-  alertmanager.read(contents) catch e { fail Failure.read_failed(e.message) }
-}
+// The silence was finished, but standard output didn't take it.
+data Unwritten { cause: io.Error }
 
 const too_long_message: Text = "that line is over {waiting.max_line_bytes.with_commas()} bytes, "
   + "so the terminal may have cut it: use shorter ones"
@@ -175,14 +168,8 @@ fn converse(
     invariant is_previewed(bench.matchers) and bench.posting == posting
 
     line_number += 1
-    reply = take_line(edit asker, edit bench, firing) catch e {
-      match e {
-        io.Error(reason) => fail Failure.read_failed("{reason}")
-        system.FsError(reason) => fail Failure.read_failed("the terminal failed: {reason}")
-        screen_io.Interrupted(_) => fail Failure.abandoned("no silence was written")
-        Refusal(refusal) => report_refusal(edit asker, line_number, refusal)
-      }
-
+    reply = take_line(edit asker, edit bench, firing) catch Refusal(refusal) {
+      report_refusal(edit asker, line_number, refusal)
       continue
     }
 
@@ -190,7 +177,7 @@ fn converse(
       :ask => {}
       :preview => asker.show_preview(preview.lines(bench.matchers, firing))
       :help => dialog.show(commands.help())
-      :quit => fail Failure.abandoned("no silence was written")
+      :quit => fail Abandoned {}
       :finish(silence) => return silence
     }
   }
@@ -199,25 +186,25 @@ fn converse(
 // A script can't correct its mistake, and to go on without one of its matchers would mute too much.
 // Nor may the rest of a paste go on. The line editor reports most mistakes itself, and keeps them.
 fn report_refusal(edit asker: Dialog, line_number: Int, refusal: Refusal) {
-  if not asker.is_interactive {
-    fail Failure.abandoned("line {line_number}: {refusal.message}")
-  }
+  if not asker.is_interactive { fail ScriptMistake { line_number, refusal } }
 
   // This comes before the message, so that an answer to the message is never dropped.
-  has_dropped = asker.drop_waiting() catch e {
-    fail Failure.read_failed("the terminal failed: {e}")
-  }
-
+  has_dropped = asker.drop_waiting()
   dialog.show(dialog.refusal_lines(refusal, has_dropped))
 }
 
 fn run(options: Options, posting: Posting?) {
-  firing = load_alerts(options.alerts)
-  loaded: List<Matcher> = if options.from is some(file) { load_matchers(file) } else { [] }
+  firing = alerts.read(json_files.contents(options.alerts))
+  loaded: List<Matcher> = if options.from is some(file) {
+    alertmanager.read(json_files.contents(file))
+  } else {
+    []
+  }
+
   silence = dialog.uninterrupted(interrupts => converse(firing, loaded, posting, interrupts))
   io.write_stdout(silence.written()) catch e {
     dialog.show([silence.written().trim_end()])  // So that the work isn't lost.
-    fail Failure.write_failed("the silence above wasn't written: {e.text()}")
+    fail Unwritten { cause: e }
   }
 }
 
@@ -230,9 +217,12 @@ fn main() -> u8 {
   posting = options.posting() catch e { return cli.report(e) }
   run(options, posting) catch failure {
     return match failure {
-      :abandoned(message) => report_error(1, message)
-      :read_failed(message) => report_error(2, message)
-      :write_failed(message) => report_error(3, message)
+      Abandoned(_) | screen_io.Interrupted(_) => report_error(1, "no silence was written")
+      ScriptMistake(e) => report_error(1, "line {e.line_number}: {e.refusal.message}")
+      Unreadable(e) => report_error(2, e.message)
+      io.Error(e) => report_error(2, "{e}")
+      system.FsError(e) => report_error(2, "the terminal failed: {e}")
+      Unwritten(e) => report_error(3, "the silence above wasn't written: {e.cause.text()}")
     }
   }
 
