@@ -7,7 +7,6 @@ import ./dialog { Dialog }
 import ./matchers { Matcher }
 import ./preview
 import ./silences { Silence }
-import ./waiting
 import ./workbench { Posting, Refusal, Reply, Workbench }
 
 // The user left before the silence was finished.
@@ -15,9 +14,6 @@ pub data Abandoned {}
 
 // A script can't correct a line that's refused.
 pub data ScriptMistake { line_number: Int, refusal: Refusal }
-
-const too_long_message: Text = "that line is over {waiting.max_line_bytes.with_commas()} bytes, "
-  + "so the terminal may have cut it: use shorter ones"
 
 // Returns none when there are no more lines.
 fn take_line(edit asker: Dialog, edit bench: Workbench, firing: [Alert]) -> Reply? {
@@ -39,8 +35,7 @@ fn take_line(edit asker: Dialog, edit bench: Workbench, firing: [Alert]) -> Repl
 
   match asker.ask(bench, firing) {
     :line(line) => bench.enter(line, Clock.now())
-    :not_text => fail Refusal { message: "the line isn't UTF-8" }
-    :too_long => fail Refusal { message: too_long_message }
+    :refused(refusal) => fail refusal
     :canceled => {
       bench.cancel()
       :ask
@@ -59,7 +54,7 @@ pub fn converse(
   firing: [Alert],
   loaded: [Matcher],
   posting: Posting?,
-  interrupts: sockets.SignalQueue,
+  signals: sockets.SignalQueue,
 ) -> Silence {
   // The silence has the matchers that were last previewed, and each preview is shown.
   claim if succeeds {
@@ -89,7 +84,7 @@ pub fn converse(
 
   claim after preview.lines returned lines { Dialog.show_preview(_, lines) called }
 
-  var asker = Dialog(interrupts), bench = Workbench(loaded, posting), line_number = 0
+  var asker = Dialog(signals), bench = Workbench(loaded, posting), line_number = 0
   count = firing.size.with_noun("firing alert", "firing alerts")
   dialog.show(["Loaded {count}. Type a matcher such as service=billing, or help."])
   if not loaded.is_empty() { asker.show_preview(preview.lines(bench.matchers, firing)) }

@@ -10,6 +10,7 @@ import terminal
 import ./command_line { Options }
 import ./conversation { Abandoned, ScriptMistake, converse }
 import ./dialog
+import ./dialog/interrupts
 import ./json_files { Unreadable }
 import ./workbench { Posting }
 
@@ -35,7 +36,7 @@ data Unwritten { cause: io.Error }
 fn run(options: Options, posting: Posting?) {
   firing = options.load_alerts()
   loaded = options.load_matchers()
-  silence = dialog.uninterrupted(interrupts => converse(firing, loaded, posting, interrupts))
+  silence = interrupts.uninterrupted(signals => converse(firing, loaded, posting, signals))
   io.write_stdout(silence.written()) catch e {
     dialog.show([silence.written().trim_end()])  // So that the work isn't lost.
     fail Unwritten { cause: e }

@@ -4,9 +4,18 @@
 // In its normal mode, a terminal that holds nothing but one long line silently cuts it. It's in
 // that mode at a plain prompt, and between the line editor's questions.
 import tasks
+import ../workbench { Refusal }
 
 // Linux keeps 4,095 bytes. The rest is a margin for what's erased from a line after it was cut.
-pub const max_line_bytes = 4000
+const max_line_bytes = 4000
+
+// Whether this line, without its Enter, is too long to trust if it came in the normal mode.
+pub fn may_be_cut(line: [u8]) -> Bool { line.size > max_line_bytes }
+
+pub const too_long = Refusal {
+  message: "that line is over {max_line_bytes.with_commas()} bytes, "
+    + "so the terminal may have cut it: use shorter ones",
+}
 
 // A long paste reaches the program in pieces. A pause this long is taken as its end.
 const paste_pause = 50ms
@@ -59,7 +68,7 @@ pub fn check() -> Bool {
   Backlog.set_checked(false)
   if Backlog.has_plain_line() { return true }
   keys = read_line()
-  if (without_enter(keys) else keys).size > max_line_bytes { return false }
+  if may_be_cut(without_enter(keys) else keys) { return false }
   Backlog.add(keys)
   Backlog.set_checked(true)
   true
