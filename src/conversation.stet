@@ -12,7 +12,7 @@ import ./workbench { Posting, Refusal, Reply, Workbench }
 // The user left before the silence was finished.
 pub data Abandoned {}
 
-// A script can't correct a line that's refused.
+// A script can't correct its mistake, and to go on without one of its matchers would mute too much.
 pub data ScriptMistake { line_number: Int, refusal: Refusal }
 
 // Returns none when there are no more lines.
@@ -93,7 +93,8 @@ pub fn converse(
 
     line_number += 1
     reply = take_line(edit asker, edit bench, firing) catch Refusal(refusal) {
-      report_refusal(edit asker, line_number, refusal)
+      if not asker.is_interactive { fail ScriptMistake { line_number, refusal } }
+      asker.show_refusal(refusal)
       continue
     }
 
@@ -105,14 +106,4 @@ pub fn converse(
       :finish(silence) => return silence
     }
   }
-}
-
-// A script can't correct its mistake, and to go on without one of its matchers would mute too much.
-// Nor may the rest of a paste go on. The line editor reports most mistakes itself, and keeps them.
-fn report_refusal(edit asker: Dialog, line_number: Int, refusal: Refusal) {
-  if not asker.is_interactive { fail ScriptMistake { line_number, refusal } }
-
-  // This comes before the message, so that an answer to the message is never dropped.
-  has_dropped = asker.drop_waiting()
-  dialog.show(dialog.refusal_lines(refusal, has_dropped))
 }

@@ -1,4 +1,4 @@
-// Keys that are waiting on the terminal before a question reads them. To read them, the
+// Keys that are waiting on the terminal before a question reads them. To read or drop them, the
 // terminal has to be in a raw mode.
 //
 // In its normal mode, a terminal that holds nothing but one long line silently cuts it. It's in
@@ -20,15 +20,13 @@ pub const too_long = Refusal {
 // A long paste reaches the program in pieces. A pause this long is taken as its end.
 const paste_pause = 50ms
 
-// The keys that were read ahead of the line editor, which gets them through `Replay`.
-type Keys {
-  unread: Deque<u8> = Deque(),
-  is_checked: Bool = false,  // Whether the terminal is known to hold no line that was cut.
-}
-
-shared port Backlog = Keys { add, pop, clear, set_checked, is_caught_up, has_plain_line }
+// The keys that were read ahead of the line editor, which gets them through `Replay`. It's a port
+// because `Replay` takes from it while the editor's callbacks add to it.
+pub shared port Backlog = Keys { add, pop, clear, is_empty, has_plain_line }
 
 default Backlog = Keys {}
+
+type Keys { unread: Deque<u8> = Deque() }
 
 fn Keys.add(edit self, keys: [u8]) {
   for key in keys { @unread.push_back(key) }
@@ -39,9 +37,7 @@ fn Keys.pop(edit self) -> u8? { @unread.pop_front() }
 // Returns whether there were any.
 fn Keys.clear(edit self) -> Bool { not replace(edit @unread, Deque()).is_empty() }
 
-fn Keys.set_checked(edit self, is_checked: Bool) { @is_checked = is_checked }
-
-fn Keys.is_caught_up(self) -> Bool { @is_checked and @unread.is_empty() }
+fn Keys.is_empty(self) -> Bool { @unread.is_empty() }
 
 // Whether an Enter comes before any other control key, so that the editor is sure to stop there.
 fn Keys.has_plain_line(self) -> Bool {
@@ -52,6 +48,7 @@ fn Keys.has_plain_line(self) -> Bool {
   false
 }
 
+// Standard input, with the backlog ahead of it.
 pub data Replay {}
 
 pub Replay is Stdin {
@@ -62,51 +59,25 @@ pub Replay is Stdin {
   }
 }
 
-// Call this before each of the editor's questions. It returns false if the editor could come to a
-// line that was cut, which can only be the first that the terminal holds.
-pub fn check() -> Bool {
-  Backlog.set_checked(false)
-  if Backlog.has_plain_line() { return true }
-  keys = read_line()
-  if may_be_cut(without_enter(keys) else keys) { return false }
-  Backlog.add(keys)
-  Backlog.set_checked(true)
-  true
-}
-
-// Reads the rest of a paste while the editor still has the terminal, since `check` can't tell a
-// long line in it from one that was cut. It stops at the first line for which `goes_on` is false.
-pub fn read_ahead(goes_on: fn(Str) -> Bool) {
-  if not Backlog.is_caught_up() { return }
-  var paste = List<u8>()
-  loop {
-    keys = read_line()
-    paste.extend(keys)
-    if not goes_on(without_enter(keys)?.utf8() else break) { break }
-  }
-
-  Backlog.add(paste)
-}
-
-// Forgets what was read ahead.
-pub fn forget() { _ = Backlog.clear() }
-
-// Drops all that comes before a pause. Returns whether there was any.
-pub fn drop() -> Bool {
-  var has_dropped = Backlog.clear()
-  while read_piece(4096, paste_pause) is not none { has_dropped = true }
-  Backlog.set_checked(true)
-  has_dropped
+// Drops all that's waiting behind a refused line, up to a pause, so that the rest of a paste can't
+// go on without it. Returns the lines that report the refusal. They're shown after the dropping, so
+// an answer to them is never dropped. `has_dropped` says that the caller had some input, too.
+pub fn drop_behind(refusal: Refusal, has_dropped: Bool = false) -> List<Text> {
+  var was_waiting = Backlog.clear() or has_dropped
+  while read_piece(4096, paste_pause) is not none { was_waiting = true }
+  if not was_waiting { return [refusal.message] }
+  [refusal.message, "What was typed or pasted after that line was dropped."]
 }
 
 // Returns the keys up to an Enter or a pause, and doesn't wait for the first of them.
-fn read_line() -> List<u8> {
+pub fn read_line() -> List<u8> {
   var keys = read_piece(1, 0s) else return []
   while without_enter(keys) is none { keys.append(read_piece(1, paste_pause) else break) }
   keys
 }
 
-fn without_enter(keys: [u8]) -> [u8]? { keys.strip_suffix("\r") else keys.strip_suffix("\n") }
+// Returns none if the keys don't end with an Enter.
+pub fn without_enter(keys: [u8]) -> [u8]? { keys.strip_suffix("\r") else keys.strip_suffix("\n") }
 
 // Returns none if nothing came in time.
 fn read_piece(max_bytes: Int, wait: Duration) -> List<u8>? {
