@@ -226,8 +226,6 @@ pub fn Workbench.enter(edit self, line: Str, now: Moment) -> Reply {
     }
   }
 
-  // Commands are looked for first, and neither a blank line nor written matchers can be one.
-  prove if line.is_blank() { commands.split(line) is none }
   prove every meant: List<Matcher> {
     if syntax.is_written(line, meant) { not line.is_blank() and commands.split(line) is none }
   } by {
@@ -235,6 +233,7 @@ pub fn Workbench.enter(edit self, line: Str, now: Moment) -> Reply {
     commands.written_is_no_command(line, meant)
   }
 
+  if @stage is :adding and line.is_blank() { return :ask }
   if @stage.find_command(line) is some((command, argument)) { return @run(command, argument) }
   match @stage {
     :adding => @enter_matchers(line)
@@ -247,7 +246,6 @@ pub fn Workbench.enter(edit self, line: Str, now: Moment) -> Reply {
 fn Workbench.enter_matchers(edit self, line: Str) -> Reply {
   proved require @stage is :adding
 
-  if line.is_blank() { return :ask }
   @change(@matchers.size, @matchers.size, read_matchers(line))
   :preview
 }
