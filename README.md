@@ -212,7 +212,8 @@ Alertmanager itself.
 - **Pipes and terminals.** All that a pipe, a terminal or the line editor does with a line or a key
   is only tested, including the history. At both kinds of prompt, tests generate pastes with a
   mistake, and input that ends in mid-line. On a real terminal, a script tries Ctrl-C all through a
-  long preview, pastes with a mistake, long lines at and between the prompts, and hanging up.
+  long preview and held down, pastes with a mistake, long lines at and between the prompts, and
+  hanging up.
 
 ## Limits
 These can make a silence mute more than you meant, so read the preview before you enter `done`.
@@ -239,7 +240,6 @@ These can mislead you, or lose your work.
 - Ctrl-C can make a terminal skip part of a long preview, even a heading. A warning then comes
   before the next prompt, and `show` repeats the preview. Ctrl-Z can lose lines too, and gets no
   warning.
-- Rarely, a Ctrl-C that comes just as the line editor starts ends the run, and loses the matchers.
 - The program never acts on lines after the comment. On a terminal it leaves them for the shell,
   which may run them.
 - Giving `--json` twice isn't refused, and is the same as giving it once.

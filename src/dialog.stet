@@ -48,13 +48,12 @@ pub fn Dialog.ask(edit self, bench: Workbench, firing: [Alert]) -> Answer {
 fn Dialog.read_from_pipe(edit self) -> Answer { Answer.of(@reader.read_line() else return :ended) }
 
 fn Dialog.ask_on_terminal(edit self, bench: Workbench, firing: [Alert]) -> Answer {
-  if @control_c.take_pending() {
-    _ = Backlog.clear()  // As the terminal has done with what was typed before the Ctrl-C.
-    show([interrupts.warning])
-  }
-
-  @editor.ask(bench, firing) catch terminal.NoTerminal(_) {
-    plain_prompt.ask(edit @reader, @control_c, bench.label())
+  // The editor's `terminal.prompt` ends the program at any signal that it catches. It starts and
+  // finishes in the normal mode, where Ctrl-C is one.
+  with Signals = interrupts.ExceptControlC {} {
+    @editor.ask(@control_c, bench, firing) catch terminal.NoTerminal(_) {
+      plain_prompt.ask(edit @reader, @control_c, bench.label())
+    }
   }
 }
 

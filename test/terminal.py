@@ -1,7 +1,8 @@
 #!/usr/bin/env python3
 # Tries a real terminal, which can hang up, and where Ctrl-C is a signal outside the line editor.
 # "xterm" gets the line editor, and "dumb" gets plain prompts.
-import collections, functools, itertools, json, os, pty, re, reprlib, signal, sys, time, traceback
+import collections, functools, itertools, json, os, pty, re, reprlib, select, signal, sys, time
+import traceback
 
 BOTH_TERMS = ["xterm", "dumb"]
 TOO_LONG = b"over 4,000 bytes"
@@ -159,6 +160,25 @@ def control_c_in_a_long_preview(term, interruption):
     shown = session.press(b"show\r", f"Mutes {count:,} of {total:,}".encode())
     shown += session.press(b"", b"matcher>")
     assert shown.count(b"  host=") == total and MISSING not in shown, "show didn't repeat it"
+    session.expect_silence(b"host^=db-")
+
+
+@check(
+    "Ctrl-C keeps the matchers even if it comes just as a question begins or ends.",
+    term=BOTH_TERMS,
+)
+def control_c_held_down(term):
+    session = Session(term, alerts(2, "db"))
+    session.press(b"host^=db-\r", b"Mutes 2 of 2")
+
+    # Each one ends a question and begins another, and the next lands somewhere in that.
+    for i in range(500):
+        os.write(session.terminal, b"\x03")
+        while select.select([session.terminal], [], [], 0)[0]:
+            assert session.read(), f"ended with {session.exit_code()} at Ctrl-C number {i + 1}"
+        time.sleep(i / 500_000)
+
+    session.press(b"help\r", b"Commands:")
     session.expect_silence(b"host^=db-")
 
 

@@ -1,6 +1,7 @@
 // Ctrl-C outside the line editor, where it's a signal and not a key. The terminal then discards
 // what was typed ahead, and also the output that it has yet to show.
 import sockets
+import unix
 
 pub const warning: Text = "After that Ctrl-C, some lines above may be missing. "
   + "At the matcher prompt, show repeats the preview."
@@ -40,4 +41,15 @@ pub fn Interrupts.wait(self) -> Bool { @signals.next() is not none }
 
 pub fn Interrupts.note_preview(edit self, lines: [Text]) {
   if lines.sum(line => line.size) > max_short_preview_bytes { @may_lose_preview = true }
+}
+
+// Signals, but the code that's given this can't catch Ctrl-C, which is left to `Interrupts`.
+pub data ExceptControlC {}
+
+pub ExceptControlC is Signals {
+  forward open_queue, release, received, exit_with_signal
+
+  fn catch(self, these: [unix.SignalKind], mutes: Bool, ms: Int) -> Signals.catch {
+    Signals.catch(these.filter(kind => kind != :int), mutes, ms)
+  }
 }

@@ -11,6 +11,7 @@ import ../commands
 import ../completion
 import ../dialog { Answer }
 import ../workbench { Workbench }
+import ./interrupts { Interrupts }
 import ./waiting { Backlog }
 
 pub type LineEditor { matcher_input: prompt.Input }
@@ -18,7 +19,12 @@ pub type LineEditor { matcher_input: prompt.Input }
 pub fn LineEditor.new() -> LineEditor { LineEditor { matcher_input: prompt.Input.new("", []) } }
 
 // Fails with `terminal.NoTerminal` if this terminal can't run the editor.
-pub fn LineEditor.ask(edit self, bench: Workbench, firing: [Alert]) -> Answer {
+pub fn LineEditor.ask(
+  edit self,
+  control_c: Interrupts,
+  bench: Workbench,
+  firing: [Alert],
+) -> Answer {
   // Durations and comments are kept out of the matchers' history.
   var other_input = prompt.Input.new("", [])
   edit input = if bench.takes_matchers() { @matcher_input } else { other_input }
@@ -26,6 +32,12 @@ pub fn LineEditor.ask(edit self, bench: Workbench, firing: [Alert]) -> Answer {
   input.set_text(bench.draft())
   terminal.prompt(screen => {
     with screen_io.ScreenIo = screen { screen_io.ScreenIo.hold() }  // This sets a raw mode.
+
+    // Ctrl-C is a key from here on. Any sooner, another could discard the warning and get none.
+    if control_c.take_pending() {
+      _ = Backlog.clear()  // As the terminal has done with what was typed before the Ctrl-C.
+      _ = Stderr.write("{interrupts.warning}\r\n".bytes)
+    }
 
     // Only the first line that the terminal holds can have been cut. It's checked once the editor
     // could come to it, which isn't yet if the backlog has a line for this question.

@@ -10,6 +10,7 @@ import ./waiting
 type Wait = entered | ended | canceled | failed(io.Error)
 
 pub fn ask(edit reader: io.Reader, control_c: Interrupts, label: Str) -> Answer {
+  if control_c.take_pending() { dialog.show([interrupts.warning]) }
   _ = Stderr.write(label.bytes)
   (wait, is_signaled) = tasks.race(
     () => wait_for_enter(edit reader) catch e {

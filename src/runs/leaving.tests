@@ -1,5 +1,6 @@
 // Leaving by `quit` or at the end of the input, and backing out with Ctrl-C.
 import tasks
+import unix
 import server/scenarios { CommandResult, becomes_true, start_command }
 import ../commands
 import ../main {
@@ -110,6 +111,28 @@ test "Ctrl-C backs out on a terminal that can't edit, too" with scenarios {
     press_control_c(app, can_edit: false)
     expect not screen(app).contains("may be missing")  // The preview was a short one.
     press(app, "show\n", "1. host=db-1\nMutes 1 of 5 firing alerts.\nmatcher>")
+  })
+}
+
+// One that's pressed just before a question begins can be delivered just after.
+test "a Ctrl-C that reaches the line editor as a signal keeps the matchers" with scenarios {
+  with_terminal(example_alerts, can_edit: true, app => {
+    press(app, "host=db-1\rdo", "matcher> do")
+    app.signal(:int)
+    press(app, "ne\r", "show repeats the preview.\nduration>")
+    press(app, "1h\r", "comment>")
+    app.type_text("c\r")
+    expect (app.wait_for_exit(1s), app.stdout()) == (0, silence_text("host=db-1"))
+  })
+}
+
+test "other signals end the line editor, and nothing is written" with scenarios {
+  with_terminal(example_alerts, can_edit: true, app => {
+    press(app, "host=db-1\rdone\r1h\rc", "comment> c")
+    (signal, code) = each((unix.SignalKind.term, 143), (:hup, 129), (:quit, 131))
+    app.signal(signal)
+    expect (app.wait_for_exit(1s), app.stdout()) == (code, "")
+    expect screen(app).ends_with("no silence was written")
   })
 }
 
