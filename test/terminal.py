@@ -1,8 +1,8 @@
 #!/usr/bin/env python3
 # Tries a real terminal, which can hang up, and where Ctrl-C is a signal outside the line editor.
 # "xterm" gets the line editor, and "dumb" gets plain prompts.
-import collections, functools, itertools, json, os, pty, re, reprlib, select, signal, sys, time
-import traceback
+import collections, contextlib, functools, itertools, json, os, pty, re, reprlib, select, signal
+import sys, time, traceback
 
 BOTH_TERMS = ["xterm", "dumb"]
 TOO_LONG = b"over 4,000 bytes"
@@ -96,7 +96,10 @@ class Session:
     def exit_code(self):
         while self.read():
             pass
-        return os.waitstatus_to_exitcode(os.waitpid(self.pid, 0)[1])
+        status = os.waitpid(self.pid, 0)[1]
+        with contextlib.suppress(OSError):  # A check that hangs up has closed it already.
+            os.close(self.terminal)
+        return os.waitstatus_to_exitcode(status)
 
     # Waits for the program to end, and checks its exit code and its standard output.
     def expect_end(self, code, output=b""):
