@@ -61,6 +61,8 @@
   is redirected. The warning that lines may be missing follows a Ctrl-C between questions. Once a
   preview has been over 2,000 bytes, it also follows every Ctrl-C at a plain prompt, since the
   terminal may still be showing that preview.
+- Where Ctrl-C doesn't end the program, neither does `kill -INT`. In the line editor, it counts as a
+  Ctrl-C before the next question.
 - In mid-line at a plain prompt, it takes a second Ctrl-D to leave.
 - What's dropped behind a refused line includes a line with no Enter yet, a Ctrl-D, and a Ctrl-C
   that comes during the pause. The refusal is shown once the dropping is over.
